@@ -1,0 +1,31 @@
+// A recording in memory, mixed down to one channel.
+
+// Samples a second, from a telephone's to the fastest studio converter's.
+pub type SampleRate = Int where 8000 <= it <= 768_000
+
+pub data Sound {
+  rate: SampleRate,
+  samples: List<F32>,             // Full scale is 1.
+  at_full_scale: List<Int> = [],  // The samples at which any channel hit its limit, in order.
+}
+
+// Returns the number of samples in `span`, to the nearest one.
+pub fn Sound.samples_in(self, span: Duration) -> Int {
+  (span.micros() * @rate + 500_000).floor_div(1_000_000)
+}
+
+pub fn Sound.time_of(self, sample: Int) -> Duration {
+  1us * ((sample * 1_000_000 + @rate / 2) / @rate)
+}
+
+pub fn Sound.length(self) -> Duration { @time_of(@samples.size) }
+
+// A sound is silent before its start and after its end.
+pub fn Sound.sample(self, at: Int) -> F64 {
+  if 0 <= at < @samples.size { F64(@samples[at]) } else { 0.0 }
+}
+
+test "a sample's time leads back to that sample" (rate: SampleRate, sample: u32) {
+  sound = Sound { rate, samples: [] }
+  expect sound.samples_in(sound.time_of(sample)) == sample
+}

@@ -1,0 +1,122 @@
+// Reads WAV files that hold plain integer or floating-point samples.
+import cursor
+import ./sound { SampleRate, Sound }
+
+pub table Problem | message: Str {
+  not_wav         | "it isn't a WAV file"
+  cut_short       | "the file is cut short"
+  damaged         | "the file is damaged"
+  compressed      | "its samples aren't plain PCM or floating point"
+  odd_rate        | "its sample rate isn't between 8 and 768 kHz"
+}
+
+// `limit` is the highest level that a recorder writes. A 32-bit file often holds 24-bit samples.
+table Encoding | width: Int | limit: F64 {
+  unsigned8    | 1          | 127.0 / 128.0
+  signed16     | 2          | 32_767.0 / 32_768.0
+  signed24     | 3          | 0.999_999
+  signed32     | 4          | 0.999_999
+  float32      | 4          | 0.999_999
+  float64      | 8          | 0.999_999
+}
+
+table encoding_of(tag: u16, bits: u16) -> Encoding? {
+  1 | 8  => :unsigned8
+  1 | 16 => :signed16
+  1 | 24 => :signed24
+  1 | 32 => :signed32
+  3 | 32 => :float32
+  3 | 64 => :float64
+  _ | _  => none
+}
+
+const extensible_tag = 0xfffe
+
+// A program that writes to a pipe can't go back to fill in the size, and leaves this.
+const unknown_size = 0xffff_ffff
+
+type Format { encoding: Encoding, channels: Int, rate: SampleRate } where channels > 0
+
+fn read_format(chunk: [u8]) -> Format {
+  var fields = cursor.new(chunk)
+  var tag = fields.le16()
+  channels = Int(fields.le16())
+  rate = SampleRate.of(fields.le32()) else fail Problem.odd_rate
+  _bytes_per_second = fields.le32()
+  frame_width = fields.le16()
+  bits = fields.le16()
+  if tag == extensible_tag {
+    _speaker_layout = fields.bytes(8)
+    tag = fields.le16()
+  }
+
+  encoding = encoding_of(tag, bits) else fail Problem.compressed
+  if channels == 0 or frame_width != channels * encoding.width { fail Problem.damaged }
+  Format { encoding, channels, rate }
+}
+
+// Reads a little-endian two's complement number as a fraction of full scale.
+fn signed_level(bytes: [u8]) -> F64 {
+  var fraction = 0.0
+  for byte in bytes { fraction = fraction / 256.0 + F64(byte) / 128.0 }
+  if fraction < 1.0 { fraction } else { fraction - 2.0 }
+}
+
+fn Encoding.level(self, bytes: [u8]) -> F64 {
+  match self {
+    :unsigned8 => F64(bytes[0]) / 128.0 - 1.0
+    :signed16 | :signed24 | :signed32 => signed_level(bytes)
+    :float32 => F64(F32.from_bits(bytes.load_le32(0)))
+    :float64 => F64.from_bits(bytes.load_le64(0))
+  }
+}
+
+fn read_samples(format: Format, chunk: [u8]) -> Sound {
+  encoding = format.encoding
+  frame_width = format.channels * encoding.width
+  if chunk.size % frame_width != 0 { fail Problem.cut_short }
+
+  var mixed = Sound { rate: format.rate, samples: [] }
+  mixed.samples.reserve(chunk.size / frame_width)
+  for frame in chunk.chunks(frame_width) {
+    var total = 0.0, is_at_limit = false
+    for bytes in frame.chunks(encoding.width) {
+      level = encoding.level(bytes)
+      total += level
+
+      // Floating-point samples can go beyond 1 unharmed.
+      if encoding.limit <= level.abs() <= 1.0 { is_at_limit = true }
+    }
+
+    sample = F32(total / F64(format.channels))
+    if not sample.is_finite() { fail Problem.damaged }
+    if is_at_limit { mixed.at_full_scale.push(mixed.samples.size) }
+    mixed.samples.push(sample)
+  }
+
+  mixed
+}
+
+fn read_chunks(bytes: [u8]) -> Sound {
+  var chunks = cursor.new(bytes)
+  var format: Format? = none
+  loop {
+    name = chunks.bytes(4)
+    size = Int(chunks.le32())
+    if name == "data".bytes {
+      samples = if size == unknown_size { chunks.rest } else { chunks.bytes(size) }
+      return read_samples(format else fail Problem.damaged, samples)
+    }
+
+    chunk = chunks.bytes(size.round_up(2))
+    if name == "fmt ".bytes { format = read_format(chunk) }
+  }
+}
+
+pub fn decode(file: [u8]) -> Sound {
+  if file.size < 12 or not file.starts_with("RIFF") or not file[8..].starts_with("WAVE") {
+    fail Problem.not_wav
+  }
+
+  read_chunks(file[12..]) catch cursor.Error(_) { fail Problem.cut_short }
+}

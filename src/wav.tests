@@ -1,0 +1,68 @@
+fn chunk(name: Str, body: [u8]) -> List<u8> {
+  concat([name, u32(body.size).le_bytes(), body, List.filled(body.size % 2, u8(0))])
+}
+
+fn format_fields(tag: u16, bits: u16, channels: u16 = 1, rate: u32 = 8000) -> List<u8> {
+  var fields = List<u8>()
+  fields.put_le16(tag)
+  fields.put_le16(channels)
+  fields.put_le32(rate)
+  fields.put_le32(rate * channels * bits / 8)
+  fields.put_le16(channels * bits / 8)
+  fields.put_le16(bits)
+  fields
+}
+
+// The file also has a chunk of an odd size, which a reader has to skip.
+fn file_of(fields: [u8], samples: [u8]) -> List<u8> {
+  chunk("RIFF", concat([
+    "WAVE",
+    chunk("fmt ", fields),
+    chunk("LIST", "odd"),
+    chunk("data", samples),
+  ]))
+}
+
+test "every encoding gives the same level" {
+  expect decode(file_of(format_fields(1, 8), [64, 160])).samples == [-0.5, 0.25]
+  expect decode(file_of(format_fields(1, 16), [0, 0xc0, 0, 0x20])).samples == [-0.5, 0.25]
+  expect decode(file_of(format_fields(1, 24), [0, 0, 0xc0])).samples == [-0.5]
+  expect decode(file_of(format_fields(1, 32), [0, 0, 0, 0xc0])).samples == [-0.5]
+  expect decode(file_of(format_fields(3, 32), F32(-0.5).bits().le_bytes())).samples == [-0.5]
+  expect decode(file_of(format_fields(3, 64), F64(-0.5).bits().le_bytes())).samples == [-0.5]
+}
+
+test "a 16-bit sample is read exactly" (level: i16) {
+  file = file_of(format_fields(1, 16), u16.wrap(level).le_bytes())
+  expect decode(file).samples == [F32(level) / 32_768.0]
+}
+
+test "an extensible header names the real encoding" {
+  fields = concat([format_fields(0xfffe, 16), [22, 0, 16, 0, 4, 0, 0, 0, 1, 0], [0; 14]])
+  expect decode(file_of(fields, [0, 0x40])).samples == [0.5]
+}
+
+test "channels are averaged, and one at full scale is noticed" {
+  stereo = decode(file_of(format_fields(1, 16, 2, 44_100), [0, 0x40, 0, 0, 0, 0x80, 0, 0]))
+  expect stereo == Sound { rate: 44_100, samples: [0.25, -0.5], at_full_scale: [1] }
+}
+
+test "a file that can't be read says why" {
+  expect decode("ID3 and then an MP3") fails :not_wav
+  expect decode(file_of(format_fields(2, 4), [0, 0])) fails :compressed
+  expect decode(file_of(format_fields(1, 16, rate: 0), [0, 0])) fails :odd_rate
+  expect decode(file_of(format_fields(1, 16, channels: 0), [0, 0])) fails :damaged
+  expect decode(file_of(format_fields(3, 64), F64.nan().bits().le_bytes())) fails :damaged
+}
+
+test "a file that's cut anywhere is refused" {
+  file = file_of(format_fields(1, 16), [1, 2, 3, 4])
+  for size in 12..file.size { expect decode(file[..size]) fails :cut_short }
+}
+
+test "a damaged byte is refused, or leaves finite samples" (position: u8, byte: u8) {
+  var file = file_of(format_fields(3, 32), [0, 0, 0x80, 0x3f, 0, 0, 0, 0])
+  file[Int(position) % file.size] = byte
+  decoded = decode(file) catch _ { return }
+  expect decoded.samples.all(sample => sample.is_finite())
+}
