@@ -1,0 +1,72 @@
+// A synthetic drum for tests. Its strokes share one skin's modes, as a real drum's do, and no two
+// come out the same.
+import math { tau }
+import random { Rng }
+import ./sound { SampleRate, Sound }
+
+const mode_hertz = [95.0, 240.0, 385.0, 520.0, 690.0, 910.0, 1270.0]
+
+// `ring` and `crack_time` are decay times in seconds. The crack is noise around `crack_hertz`.
+pub table Touch | modes: [F64; 7]                       | ring: F64 | crack: F64 | crack_hertz: F64 | crack_time: F64 {
+  bass          | [1.0, 0.5, 0.1, 0.05, 0.02, 0.0, 0.0] | 0.16      | 0.10       | 500.0            | 0.006
+  tone          | [0.1, 1.0, 0.6, 0.3, 0.1, 0.03, 0.0]  | 0.16      | 0.15       | 1000.0           | 0.006
+  slap          | [0.1, 0.2, 0.4, 0.6, 0.6, 0.5, 0.3]   | 0.04      | 0.60       | 1800.0           | 0.012
+  stick         | [0.05, 0.4, 0.4, 0.3, 0.3, 0.3, 0.3]  | 0.12      | 0.80       | 4000.0           | 0.006
+}
+
+pub data Hit { time: Duration, touch: Touch, force: F64 = 1.0 }
+
+pub data Studio { seed: u64 = 1, rate: SampleRate = 16_000, hiss: F64 = 0.0003 }
+
+fn varied(edit rng: Rng, value: F64, spread: F64) -> F64 { value * (spread * rng.normal()).exp() }
+
+fn add_modes(edit out: [F32], hit: Hit, rate: F64, edit rng: Rng) {
+  for mode, hertz in mode_hertz {
+    turn = tau * varied(edit rng, hertz, 0.01) / rate
+    decay = (-(1.0 + hertz / 700.0) / (varied(edit rng, hit.touch.ring, 0.1) * rate)).exp()
+    (cosine, sine) = (decay * turn.cos(), decay * turn.sin())
+    var real = varied(edit rng, 0.15 * hit.force * hit.touch.modes[mode], 0.15), imaginary = 0.0
+    for edit sample in out {
+      sample += F32(imaginary)
+      (real, imaginary) = (real * cosine - imaginary * sine, real * sine + imaginary * cosine)
+      if real.abs() + imaginary.abs() < 1e-5 { break }
+    }
+  }
+}
+
+fn add_crack(edit out: [F32], hit: Hit, rate: F64, edit rng: Rng) {
+  feedback = 1.4 * (tau * hit.touch.crack_hertz / rate).cos()
+  decay = (-1.0 / (hit.touch.crack_time * rate)).exp()
+  var level = varied(edit rng, 0.1 * hit.force * hit.touch.crack, 0.15), last = 0.0, earlier = 0.0
+  for edit sample in out {
+    (last, earlier) = (level * rng.normal() + feedback * last - 0.49 * earlier, last)
+    sample += F32(last)
+    level *= decay
+    if level < 1e-6 { break }
+  }
+}
+
+pub fn Studio.record(self, hits: [Hit]) -> Sound {
+  var rng = random.new(@seed), recorded = Sound { rate: @rate, samples: [] }
+  length = (hits.map(hit => hit.time).max() else 0s) + 500ms
+  for _ in 0..recorded.samples_in(length) { recorded.samples.push(F32(@hiss * rng.normal())) }
+  for hit in hits {
+    start = recorded.samples_in(hit.time)
+    add_modes(edit recorded.samples[start..], hit, F64(@rate), edit rng)
+    add_crack(edit recorded.samples[start..], hit, F64(@rate), edit rng)
+  }
+
+  recorded
+}
+
+// Returns a fast phrase that follows no grid, in which every stroke lands on another's ring.
+pub fn free_phrase(seed: u64, count: Int) -> List<Hit> {
+  var rng = random.new(seed), hits = List<Hit>(), time = 0s
+  for _ in 0..count {
+    time += 1us * rng.between(70_000, 250_000)
+    touch = Touch.all[rng.below(Touch.all.size)]
+    hits.push(Hit { time, touch, force: 0.4 + 0.6 * rng.float() })
+  }
+
+  hits
+}
