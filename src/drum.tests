@@ -70,3 +70,8 @@ pub fn free_phrase(seed: u64, count: Int) -> List<Hit> {
 
   hits
 }
+
+// Returns strokes of one kind, each softer than the last, with room to ring.
+pub fn isolated(touch: Touch, count: Int) -> List<Hit> {
+  List.filled_by(count, i => Hit { time: 100ms + 600ms * i, touch, force: F64(0.85).powi(i) })
+}

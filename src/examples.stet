@@ -1,0 +1,86 @@
+// Finds the strokes in the teacher's example files, and sorts the clean ones from the rest.
+import math
+import ./attacks
+import ./shape { Shape }
+import ./sound { Sound }
+import ./spectrum { Analyzer, power_ratio }
+
+// A clean stroke peaks this far above the sound before it, and above where its file cuts it off.
+const clearance = power_ratio(20.0)
+
+// A file that has been normalized touches full scale without being clipped.
+const max_samples_at_full_scale = 3
+
+const min_likeness = 0.65
+
+pub table Flaw  | message: Str {
+  clipped       | "it's clipped"
+  crowded       | "another stroke comes within a quarter of a second"
+  noisy         | "there's too much noise or ringing just before it"
+  cut_off       | "the file ends while it's still ringing"
+  unlike_others | "it doesn't sound like the other examples"
+}
+
+// One file of examples, which may hold any number of strokes.
+pub data Take { file: Text, sound: Sound }
+
+pub data Example { file: Text, time: Duration, shape: Shape, flaw: Flaw? }
+
+// All the examples that were found for one of her names.
+pub data ExampleSet { name: Text, examples: List<Example> }
+
+pub fn ExampleSet.clean_count(self) -> Int { @examples.count(example => example.flaw is none) }
+
+pub fn clean_shapes(examples: [Example]) -> List<Shape> {
+  examples.filter(example => example.flaw is none).map(example => example.shape)
+}
+
+fn flaw_of(analyzer: Analyzer, all_attacks: [Int], attack: Int, peak_power: F64) -> Flaw? {
+  recorded = analyzer.sound
+  length = recorded.samples_in(shape.length)
+  reach = recorded.samples_in(shape.frame_reach + 2ms)
+  end = recorded.samples.size
+  if recorded.at_full_scale.count(at => attack <= at < attack + length)
+      > max_samples_at_full_scale {
+    return :clipped
+  }
+
+  if all_attacks.any(other => 0 < (other - attack).abs() < length) { return :crowded }
+
+  quiet = peak_power / clearance
+  if math.sum(analyzer.spectrum_at(attack - reach)) > quiet { return :noisy }
+  if end < attack + length and math.sum(analyzer.spectrum_at(end - reach)) > quiet {
+    return :cut_off
+  }
+
+  none
+}
+
+fn examples_in(source: Take) -> List<Example> {
+  analyzer = shape.analyzer_for(source.sound, spectrum.band_count(source.sound.rate))
+  all_attacks = attacks.find(source.sound)
+  all_attacks.map(attack => {
+    measured = shape.measure(analyzer, attack)
+    flaw = flaw_of(analyzer, all_attacks, attack, measured.peak_power())
+    Example { file: source.file, time: source.sound.time_of(attack), shape: measured, flaw }
+  })
+}
+
+// A cough, or a stroke in the wrong folder, would otherwise be learned as part of the type.
+fn flag_strays(edit examples: [Example]) {
+  clean = clean_shapes(examples)
+  typical = clean.max_by(one => math.sum_of(clean, other => one.likeness(other))) else return
+  for edit example in examples {
+    if example.flaw is none and example.shape.likeness(typical) < min_likeness {
+      example.flaw = :unlike_others
+    }
+  }
+}
+
+pub fn review(name: Str, takes: [Take]) -> ExampleSet {
+  claim result.name == name
+
+  var examples = takes.flat_map(source => examples_in(source))
+  flag_strays(edit examples)
+  ExampleSet { name, examples }
+}

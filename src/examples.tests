@@ -1,0 +1,49 @@
+import ./drum { Hit, Studio, Touch }
+
+fn flaws(recorded: Sound) -> List<Flaw?> {
+  review("gin", [Take { file: "a.wav", sound: recorded }]).examples.map(example => example.flaw)
+}
+
+test "isolated strokes are clean" {
+  studio = Studio { seed: u64(each(0..5)) }
+  expect flaws(studio.record(drum.isolated(each(Touch.all), 4))) == [none, none, none, none]
+}
+
+test "examples add up across files of different sample rates" {
+  takes = [8000, 44_100, 48_000].map(rate => {
+    Take { file: "{rate}.wav", sound: Studio { rate }.record(drum.isolated(:tone, 1)) }
+  })
+
+  expect review("pin", takes).clean_count() == 3
+}
+
+test "a silent file holds no examples" { expect flaws(Studio {}.record([])) == [] }
+
+test "a clipped stroke is set aside, but not one that just touches full scale" {
+  var recorded = Studio {}.record(drum.isolated(:tone, 2))
+  recorded.at_full_scale = [1700, 1701, 1702, 1703, 11_300]
+  expect flaws(recorded) == [:clipped, none]
+}
+
+test "strokes that are too close together are both set aside" {
+  hits = [100ms, 300ms, 900ms].map(time => Hit { time, touch: :slap })
+  expect flaws(Studio {}.record(hits)) == [:crowded, :crowded, none]
+}
+
+test "a stroke in noise, or in another's ring, is set aside" {
+  expect flaws(Studio { hiss: 0.015 }.record(drum.isolated(:slap, 1))) == [:noisy]
+  hits = [Hit { time: 100ms, touch: :bass }, Hit { time: 370ms, touch: :bass, force: 0.5 }]
+  expect flaws(Studio {}.record(hits)) == [none, :noisy]
+}
+
+test "a short file is only set aside if its stroke was still ringing" {
+  (touch, flaw) = each<(Touch, Flaw?)>((:bass, :cut_off), (:slap, none))
+  var recorded = Studio {}.record(drum.isolated(touch, 1))
+  recorded.samples.truncate(recorded.samples_in(250ms))
+  expect flaws(recorded) == [flaw]
+}
+
+test "a stroke of another type is set aside" {
+  hits = drum.isolated(:bass, 3) + [Hit { time: 2s, touch: each(:slap, :stick) }]
+  expect flaws(Studio {}.record(hits)) == [none, none, none, :unlike_others]
+}
