@@ -2,6 +2,7 @@
 // come out the same.
 import math { tau }
 import random { Rng }
+import ./examples { ExampleSet }
 import ./sound { SampleRate, Sound }
 
 const mode_hertz = [95.0, 240.0, 385.0, 520.0, 690.0, 910.0, 1270.0]
@@ -74,4 +75,9 @@ pub fn free_phrase(seed: u64, count: Int) -> List<Hit> {
 // Returns strokes of one kind, each softer than the last, with room to ring.
 pub fn isolated(touch: Touch, count: Int) -> List<Hit> {
   List.filled_by(count, i => Hit { time: 100ms + 600ms * i, touch, force: F64(0.85).powi(i) })
+}
+
+pub fn example_set(name: Str, touch: Touch, count: Int, seed: u64 = 1) -> ExampleSet {
+  recorded = Studio { seed }.record(isolated(touch, count))
+  examples.review(name, [examples.Take { file: "take.wav", sound: recorded }])
 }

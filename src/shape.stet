@@ -68,3 +68,10 @@ pub fn Shape.likeness(self, other: Shape) -> F64 {
   theirs = nmf.normalized(other.head(bands).map(power => power.sqrt()))
   math.sum_of_pairs(ours, theirs, (a, b) => min(a, b))
 }
+
+// Returns the shape that best explains all of these, in the bands that they have in common.
+pub fn learn(shapes: [Shape]) -> Shape {
+  bands = shapes.map(one => one.bands()).min() else panic("there's no shape to learn from")
+  part = nmf.learn_part(shapes.map(one => flattened(one.frames, bands)))
+  Shape { frames: part.chunks(bands).map(frame => copy frame) }
+}
