@@ -1,0 +1,57 @@
+// Reads the teacher's files.
+import io
+import ./examples { ExampleSet, Take }
+import ./sound { Sound }
+import ./wav
+
+pub data BadInput { message: Text }
+
+pub fn read_sound(path: Path) -> Sound {
+  wav.decode(io.read(path)) catch wav.Problem(problem) {
+    fail BadInput { message: "{path.text()}: {problem.message}" }
+  }
+}
+
+// Returns false if the name holds a control character, or bytes that aren't UTF-8. The invisible
+// direction marks that come with Arabic script are harmless.
+fn can_be_shown(name: Str) -> Bool {
+  name.chars.all(c => not c.is_unsafe_to_print() or c is '\u{200e}' | '\u{200f}' | '\u{61c}')
+}
+
+// Operating systems leave hidden files and folders among a person's own.
+fn visible_names(folder: Path) -> List<Text> {
+  io.list_names(folder).filter(name => not name.starts_with("."))
+}
+
+fn is_wav(file: Str) -> Bool { file.lower_ascii().ends_with(".wav") }
+
+// `skipped` has the files that weren't read, since they aren't WAV files in a stroke's folder.
+pub data ExampleFolder { sets: List<ExampleSet> = [], skipped: List<Text> = [] }
+
+// Each folder inside `folder` is a stroke type, and its name is the stroke's.
+pub fn read_examples(folder: Path) -> ExampleFolder {
+  var found = ExampleFolder {}
+  for name in visible_names(folder) {
+    if io.stat("{folder}/{name}")?.kind != :folder {
+      found.skipped.push(name)
+      continue
+    }
+
+    if not can_be_shown(name) {
+      fail BadInput { message: "the name {name} can't be shown as written" }
+    }
+
+    var takes = List<Take>()
+    for file in visible_names("{folder}/{name}") {
+      if is_wav(file) {
+        takes.push(Take { file, sound: read_sound("{folder}/{name}/{file}") })
+      } else {
+        found.skipped.push("{name}/{file}")
+      }
+    }
+
+    found.sets.push(examples.review(name, takes))
+  }
+
+  found
+}
