@@ -8,35 +8,60 @@ import ./spectrum { Analyzer, Spectrum, power_ratio }
 const window_length = 10ms
 const frame_step = 2500us
 
-// A frame is compared with the loudest of those from 7.5 to 20 ms before it, so that the beating of
+// A frame is compared with the loudest of those from 7.5 to 15 ms before it, so that the beating of
 // a ring doesn't look like a rise.
 const nearest_lookback = 3
-const farthest_lookback = 8
+const farthest_lookback = 6
 
 // Rises within this many frames (15 ms) of a sharper one belong to the same attack.
 const merged_frames = 6
 
-// An attack raises the bands by this many decibels on average.
-const min_sharpness = 2.5
+// An attack raises the bands by this many decibels in all. Noise flickers mostly in the narrow low
+// bands, so an average would take it for attacks at low sample rates.
+const min_sharpness = 60.0
 
 // A band is treated as silent this far below its frame's total.
 const band_floor = power_ratio(-55.0)
 
+// Noise is measured in blocks of 100 ms, over a second on each side.
+const block_frames = 40
+const nearby_blocks = 10
+
 // A rise this far below the sound's firm attacks is a creak or a click.
 const faintest = power_ratio(-35.0)
 
-// `sharpness` is the mean rise of the bands in decibels, and `power` is what they gain in all.
+// `sharpness` adds up the bands' rises in decibels, and `power` adds up what they gain.
 type Rise { sharpness: F64, power: F64 }
 
-fn rise_at(frames: [Spectrum], at: Int) -> Rise {
+// Returns the level of the steady noise in each block: twice each band's mean in the quietest block
+// nearby. Without it, noise that happens to dip would seem to rise afterward.
+fn noise_levels(frames: [Spectrum]) -> List<Spectrum> {
+  means = frames.chunks(block_frames).map(block => {
+    List.filled_by(
+      block[0].size,
+      band => math.sum_of(block, frame => frame[band]) / F64(block.size),
+    )
+  })
+
+  List.filled_by(means.size, block => {
+    var quietest = copy means[block]
+    for nearby in means[max(block - nearby_blocks, 0)..min(block + nearby_blocks, means.size)] {
+      for band, power in nearby { quietest[band] = min(quietest[band], power) }
+    }
+
+    quietest.map(power => 2.0 * power)
+  })
+}
+
+fn rise_at(frames: [Spectrum], at: Int, noise: [F64]) -> Rise {
   before = frames[max(at - farthest_lookback, 0)..max(at - nearest_lookback + 1, 0)]
   floor = band_floor * math.sum(frames[at])
   var rise = Rise { sharpness: 0.0, power: 0.0 }
   for band, power in frames[at] {
-    var was = floor
+    var was = max(floor, noise[band])
     for frame in before { was = max(was, frame[band]) }
     if power > was {
-      rise.sharpness += 10.0 * (power / was).log10() / F64(frames[at].size)
+      rise.sharpness += 10.0 * (power / was).log10()
       rise.power += power - was
     }
   }
@@ -53,7 +78,8 @@ fn is_peak(rises: [Rise], at: Int) -> Bool {
 
 // Returns the frames in which an attack first shows.
 fn attack_frames(frames: [Spectrum]) -> List<Int> {
-  rises = parallel.filled_by(frames.size, at => rise_at(frames, at))
+  noise = noise_levels(frames)
+  rises = parallel.filled_by(frames.size, at => rise_at(frames, at, noise[at / block_frames]))
   var peaks = List<(Int, F64)>()
   for at in 0..rises.size {
     if not is_peak(rises, at) { continue }

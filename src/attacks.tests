@@ -36,3 +36,7 @@ test "a ring that's cut off isn't an attack" {
   recorded.samples.truncate(3000 + 7 * each(0..12))
   expect find(recorded).size == 1
 }
+
+test "a long stretch of hiss holds no attacks" {
+  expect_found(Studio { hiss: 0.01, rate: 24_000 }, [Hit { time: 40s, touch: :slap }])
+}

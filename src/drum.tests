@@ -3,6 +3,7 @@
 import math { tau }
 import random { Rng }
 import ./examples { ExampleSet }
+import ./kit { Kit }
 import ./sound { SampleRate, Sound }
 
 const mode_hertz = [95.0, 240.0, 385.0, 520.0, 690.0, 910.0, 1270.0]
@@ -80,4 +81,9 @@ pub fn isolated(touch: Touch, count: Int) -> List<Hit> {
 pub fn example_set(name: Str, touch: Touch, count: Int, seed: u64 = 1) -> ExampleSet {
   recorded = Studio { seed }.record(isolated(touch, count))
   examples.review(name, [examples.Take { file: "take.wav", sound: recorded }])
+}
+
+// Returns a kit that has every touch, in order, under its own name.
+pub fn whole_kit() -> Kit {
+  kit.learn(Touch.all.map(touch => example_set(touch.name, touch, 4, seed: 100)))
 }

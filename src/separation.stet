@@ -1,0 +1,124 @@
+// Explains the sound around an attack as a nonnegative mixture of the learned shapes: a new stroke,
+// the strokes beside it, what's still ringing, and the room.
+import math
+import ./kit { Kit }
+import ./nmf { Column }
+import ./shape { Shape }
+import ./spectrum { Analyzer, Spectrum }
+
+// A patch starts before the attack, since that's what shows how much was already ringing.
+const patch_start = -40ms
+const patch_end = 60ms
+const patch_step = 5ms
+
+// The time of each of a patch's frames, from its attack.
+const offsets: List<Duration> =
+  List.filled_by((patch_end - patch_start) / patch_step + 1, i => patch_start + patch_step * i)
+
+// A stroke that's older than this is fitted as one of this age, since its shape goes no further.
+const oldest_ring = shape.last_age - patch_end
+
+// Returns how a stroke sounds in a patch, if it began `age` before the patch's attack.
+fn placed(stroke: Shape, age: Duration, bands: Int) -> Column {
+  offsets.flat_map(offset => copy stroke.at_age(age + offset)[..bands])
+}
+
+// Returns how a ring sounds if the new stroke stops it, as a hand that stays on the skin does.
+fn damped(ring: [F64], bands: Int) -> Column {
+  List.filled_by(ring.size, cell => {
+    offset = offsets[cell / bands]
+    if offset < 0s { ring[cell] } else if offset == 0s { ring[cell] / 2.0 } else { 0.0 }
+  })
+}
+
+// Returns the steady sound under the patch, such as hum or hiss.
+fn room(frames: [Spectrum], bands: Int) -> Column {
+  steady = List.filled_by(bands, band => {
+    frames.map(frame => frame[band]).sorted_by(power => power)[frames.size / 10]
+  })
+
+  frames.flat_map(_ => steady)
+}
+
+// Returns the parts that stand for every stroke but the one that's being identified.
+fn other_strokes(learned: Kit, ages: [Duration], bands: Int) -> List<Column> {
+  var parts = List<Column>()
+  for stroke_type in learned.types {
+    for age in ages {
+      part = placed(stroke_type.shape, age, bands)
+      if age > 0s { parts.push(damped(part, bands)) }
+      parts.push(part)
+    }
+  }
+
+  parts
+}
+
+// Returns the ages of the other strokes that sound in a patch. A later one's is negative.
+fn ages_around(times: [Duration], index: Int) -> List<Duration> {
+  now = times[index]
+  first = times.partition_point(time => time <= now - oldest_ring)
+  end = times.partition_point(time => time < now + patch_end + shape.frame_reach)
+  (times[first..index] + times[index + 1..end]).map(time => now - time) + [oldest_ring]
+}
+
+// Returns how much each band should count. A drum's weak bands are lifted halfway, so that they
+// have a say. Bands that were already ringing count less, since a new stroke can cancel a ring as
+// easily as add to it.
+fn band_weights(frames: [Spectrum], candidates: [Column], bands: Int) -> List<F64> {
+  attack_frame = -patch_start / patch_step
+  List.filled_by(bands, band => {
+    var usual = 0.0
+    for candidate in candidates {
+      for frame in candidate.chunks(bands) { usual += frame[band] }
+    }
+
+    before = math.sum_of(frames[..attack_frame - 1].last_items(5), frame => frame[band])
+    after = math.sum_of(frames[attack_frame..].first_items(5), frame => frame[band])
+    newness = if after > 0.0 { after / (before + after) } else { 0.0 }
+    (newness.powi(4) + 0.001) / usual.sqrt()
+  })
+}
+
+fn weighted(column: [F64], weights: [F64]) -> Column {
+  List.filled_by(column.size, cell => column[cell] * weights[cell % weights.size])
+}
+
+// This fraction of the patch is added to each misfit, so that two near-perfect fits count as equal.
+const misfit_allowance = 0.02
+
+// What the mixtures say about one type at one attack.
+pub data TypeEvidence {
+  misfit: F64,     // What's left unexplained if this type alone was struck.
+  amplitude: F64,  // How hard it was struck in that case, leaving out what was already ringing.
+  share: F64,      // Its amplitude when all the types are mixed at once.
+}
+
+pub data Evidence { by_type: List<TypeEvidence>, misfit_of_no_stroke: F64 }
+
+// Weighs each type as the cause of the attack at `times[index]`.
+pub fn weigh(learned: Kit, analyzer: Analyzer, times: [Duration], index: Int) -> Evidence {
+  middles = offsets.map(offset => analyzer.sound.samples_in(times[index] + offset))
+  frames = middles.map(middle => analyzer.spectrum_at(middle))
+  bands = frames[0].size
+  candidates = learned.types.map(stroke_type => placed(stroke_type.shape, 0s, bands))
+  others = other_strokes(learned, ages_around(times, index), bands) + [room(frames, bands)]
+
+  weights = band_weights(frames, candidates, bands)
+  patch = weighted(frames.flat_map(frame => frame), weights)
+  foreground = candidates.map(part => weighted(part, weights))
+  background = others.map(part => weighted(part, weights))
+  allowance = misfit_allowance * math.sum_of(patch, power => power.sqrt())
+
+  together = nmf.mix(foreground + background, patch)
+  by_type = List.filled_by(candidates.size, k => {
+    alone = nmf.mix([foreground[k]] + background, patch)
+    TypeEvidence {
+      misfit: alone.misfit + allowance,
+      amplitude: (alone.gains[0] * math.sum(candidates[k])).sqrt(),
+      share: (together.gains[k] * math.sum(foreground[k])).sqrt(),
+    }
+  })
+
+  Evidence { by_type, misfit_of_no_stroke: nmf.mix(background, patch).misfit + allowance }
+}
