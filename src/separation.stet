@@ -84,8 +84,9 @@ fn weighted(column: [F64], weights: [F64]) -> Column {
   List.filled_by(column.size, cell => column[cell] * weights[cell % weights.size])
 }
 
-// This fraction of the patch is added to each misfit, so that two near-perfect fits count as equal.
-const misfit_allowance = 0.02
+// Two strokes of one type differ by about this fraction of a patch. It's added to each misfit, so
+// that a difference that's smaller than her own variation doesn't decide between two types.
+const misfit_allowance = 0.2
 
 // What the mixtures say about one type at one attack.
 pub data TypeEvidence {
@@ -95,6 +96,10 @@ pub data TypeEvidence {
 }
 
 pub data Evidence { by_type: List<TypeEvidence>, misfit_of_no_stroke: F64 }
+
+pub fn Evidence.closest(self) -> TypeEvidence {
+  @by_type.min_by(one => one.misfit) else panic("a kit has at least one type")
+}
 
 // Weighs each type as the cause of the attack at `times[index]`.
 pub fn weigh(learned: Kit, analyzer: Analyzer, times: [Duration], index: Int) -> Evidence {

@@ -1,0 +1,84 @@
+import ./drum { Hit, Studio, Touch, example_set }
+
+// A bass stroke has little but the low modes, so while they still ring it may rightly be uncertain.
+fn is_masked(hit: Hit, earlier: [Hit]) -> Bool {
+  hit.touch == :bass
+    and earlier.any(other => other.touch is :bass | :tone and hit.time - other.time < 200ms)
+}
+
+fn expect_labeled(learned: Kit, studio: Studio, hits: [Hit]) {
+  strokes = label(learned, studio.record(hits))
+  expect strokes.size == hits.size
+  for i, hit in hits {
+    expect (strokes[i].time - hit.time).abs() <= 2ms
+    expect strokes[i].verdict.names().first() == hit.touch.name
+    if not is_masked(hit, hits[..i]) { expect strokes[i].verdict == :named(hit.touch.name) }
+  }
+}
+
+test "each stroke of a free phrase gets its own name and time" {
+  learned = drum.whole_kit()
+  for seed in 0..8 {
+    expect_labeled(learned, Studio { seed: u64(seed) }, drum.free_phrase(u64(seed), 12))
+  }
+}
+
+test "the recording needn't have the examples' sample rate" {
+  expect_labeled(drum.whole_kit(), Studio { rate: each(11_025, 22_050) }, drum.free_phrase(1, 8))
+}
+
+test "both strokes of a flam are named" {
+  hits = [Hit { time: 100ms, touch: :tone }, Hit { time: 130ms, touch: :stick }]
+  expect_labeled(drum.whole_kit(), Studio {}, hits)
+}
+
+test "strength follows how hard she played" {
+  hits = [Hit { time: 100ms, touch: :tone }, Hit { time: 700ms, touch: :tone, force: 0.3 }]
+  strokes = label(drum.whole_kit(), Studio {}.record(hits))
+  expect strokes[0].strength == 100 and 22 <= strokes[1].strength <= 38
+}
+
+test "a sound that she has given two names is uncertain, and the others aren't" {
+  touch = each(Touch.bass, Touch.tone, Touch.slap)
+  learned = kit.learn([
+    example_set("one", touch, 4, seed: 7),
+    example_set("two", touch, 4, seed: 8),
+    example_set("tan", :stick, 4),
+  ])
+
+  hits = drum.isolated(touch, 4) + [Hit { time: 2.5s, touch: :stick }]
+  names =
+    label(learned, Studio {}.record(hits)).map(stroke => stroke.verdict.names().sorted().join(" "))
+  expect names == ["one two", "one two", "one two", "one two", "tan"]
+}
+
+test "a stroke that's half one type and half another is uncertain" {
+  hand = each(Touch.bass, Touch.tone, Touch.slap)
+  hits = [Hit { time: 100ms, touch: hand }, Hit { time: 100ms, touch: :stick }]
+  strokes = label(drum.whole_kit(), Studio {}.record(hits))
+  expect strokes.size == 1
+  expect Set.of(strokes[0].verdict.names()) == Set.of<Text>([hand.name, "stick"])
+}
+
+fn bass_only() -> Kit { kit.learn([example_set("gin", :bass, 3)]) }
+
+test "a beep isn't given a name, even if there's only one to give" {
+  var recording = Studio {}.record([])
+  for i in 2000..recording.samples.size { recording.samples[i] += F32(0.1 * (0.8 * F64(i)).sin()) }
+  strokes = label(bass_only(), recording)
+  expect strokes.map(stroke => stroke.verdict) == [:unmatched]
+}
+
+test "any samples at all give strokes in order, inside the recording" (
+  clicks: List<(u8, i32)>,
+  is_faint: Bool,
+) {
+  var recording = Sound { rate: 8000, samples: List.filled(1021, F32(0)) }
+  for (at, level) in clicks {
+    recording.samples[4 * Int(at)] = F32(level) * (if is_faint { 1e-40 } else { 1e28 })
+  }
+
+  times = label(bass_only(), recording).map(stroke => stroke.time)
+  expect times.all(time => 0s <= time < recording.length())
+  for i in 1..times.size { expect times[i - 1] < times[i] }
+}

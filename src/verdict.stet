@@ -1,0 +1,63 @@
+// Decides whether a stroke can be given one name.
+
+pub type Percent = Int where 0 <= it <= 100
+
+// How well one type matches a stroke. Each measure is a percentage of the best type's.
+pub data Match {
+  name: Text,
+  fit: Percent,    // How closely this type alone explains the stroke.
+  share: Percent,  // How much of this type there is when all the types are mixed.
+}
+
+// Fits are about equal from this percentage on.
+pub const close_fit = 80
+
+// A hand and the stick that land together, with equal force, come out a little above this.
+const close_share = 60
+
+pub type Verdict =
+  | named(Text)
+  | uncertain(List<Text>)  // These types match about equally. The closest fit is first.
+  | unmatched              // No type explains the sound much better than no stroke at all does.
+
+pub fn Verdict.names(self) -> List<Text> {
+  match self {
+    :named(name) => [name]
+    :uncertain(names) => names
+    :unmatched => []
+  }
+}
+
+fn Match.is_close(self) -> Bool { @fit >= close_fit or @share >= close_share }
+
+pub fn judge(matches: [Match]) -> Verdict {
+  // A stroke is uncertain exactly when two or more types come close to the best.
+  spec close = matches.count(one => one.fit >= 80 or one.share >= 60)
+  claim (result is :uncertain(_)) == (close >= 2)
+  claim (result is :named(_)) == (close == 1)
+
+  // A name is never given outright while any other type fits as well, let alone better.
+  claim if result is :named(name) {
+    every one in matches {
+      if one.fit == 100 { one.name == name }
+    }
+  }
+
+  // Every name is one of hers, unchanged.
+  claim every name in result.names() {
+    any one in matches { one.name == name }
+  }
+
+  contenders = matches.filter(one => one.is_close())
+  match contenders {
+    [] => :unmatched
+    [only] => :named(only.name)
+    else => :uncertain(contenders.sorted_by(one => -one.fit).map(one => one.name))
+  }
+}
+
+const best = Match { name: "pin", fit: 100, share: 100 }
+
+expect judge([Match { name: "gin", fit: 79, share: 59 }, best]) == :named("pin")
+expect judge([Match { name: "gin", fit: 80, share: 0 }, best]) == :uncertain(["pin", "gin"])
+expect judge([Match { name: "gin", fit: 10, share: 60 }, best]) == :uncertain(["pin", "gin"])
