@@ -11,6 +11,7 @@ const clearance = power_ratio(20.0)
 // A file that has been normalized touches full scale without being clipped.
 const max_samples_at_full_scale = 3
 
+const loudest_echo = power_ratio(-15.0)
 const min_likeness = 0.65
 
 pub table Flaw  | message: Str {
@@ -56,11 +57,25 @@ fn flaw_of(analyzer: Analyzer, all_attacks: [Int], attack: Int, peak_power: F64)
   none
 }
 
+// Returns the attacks that aren't just the room's echo of the one before, each with its shape.
+fn strokes_in(analyzer: Analyzer) -> List<(Int, Shape)> {
+  var strokes = List<(Int, Shape)>()
+  for attack in attacks.find(analyzer.sound) {
+    measured = shape.measure(analyzer, attack)
+    is_echo = strokes.last() is some((earlier_attack, earlier))
+      and attack - earlier_attack < analyzer.sound.samples_in(shape.length)
+      and measured.peak_power() < loudest_echo * earlier.peak_power()
+    if not is_echo { strokes.push((attack, measured)) }
+  }
+
+  strokes
+}
+
 fn examples_in(source: Take) -> List<Example> {
   analyzer = shape.analyzer_for(source.sound, spectrum.band_count(source.sound.rate))
-  all_attacks = attacks.find(source.sound)
-  all_attacks.map(attack => {
-    measured = shape.measure(analyzer, attack)
+  strokes = strokes_in(analyzer)
+  all_attacks = strokes.map(((attack, _)) => attack)
+  strokes.map(((attack, measured)) => {
     flaw = flaw_of(analyzer, all_attacks, attack, measured.peak_power())
     Example { file: source.file, time: source.sound.time_of(attack), shape: measured, flaw }
   })

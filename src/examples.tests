@@ -47,3 +47,8 @@ test "a stroke of another type is set aside" {
   hits = drum.isolated(:bass, 3) + [Hit { time: 2s, touch: each(:slap, :stick) }]
   expect flaws(Studio {}.record(hits)) == [none, none, none, :unlike_others]
 }
+
+test "a stroke's own echo neither spoils it nor counts as another" {
+  hits = [Hit { time: 100ms, touch: :slap }, Hit { time: 180ms, touch: :slap, force: 0.1 }]
+  expect flaws(Studio {}.record(hits)) == [none]
+}
