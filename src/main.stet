@@ -3,19 +3,29 @@ import io
 import system
 import ./inputs
 import ./kit
+import ./labeling
 import ./report
 
 // Learns a drummer's strokes from examples, and marks them in a recording.
 data Options {
   examples: cli.File,  // a folder that holds, for each stroke, a folder of WAV files with its name
+  recording: cli.File?,  // the WAV file to label. Without it, only the examples are checked
 }
 
-Options is cli.Cli { examples as "EXAMPLES" }
+Options is cli.Cli { examples as "EXAMPLES", recording as "RECORDING" }
 
 fn run(options: Options) {
+  // Labeling never begins unless every type was accepted.
+  claim before labeling.label(_, _) { kit.learn returned _ }
+
   found = inputs.read_examples(options.examples.path())
   io.write_stdout(report.of_examples(found.sets, found.skipped))
-  _ = kit.learn(found.sets)
+  learned = kit.learn(found.sets)
+
+  recording_file = options.recording else return
+  recording = inputs.read_sound(recording_file.path())
+  strokes = labeling.label(learned, recording)
+  io.write_stdout("\n" + report.of_strokes(strokes))
 }
 
 fn complain(exit_code: u8, message: Str) -> u8 {

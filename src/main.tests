@@ -42,11 +42,12 @@ test "examples can be checked on their own" with scenarios {
   })
 }
 
-test "a type with too few clean examples is refused, with the reasons" with scenarios {
+test "a type with too few clean examples is refused before any labeling" with scenarios {
   with_examples(() => {
     write_file("kit/pax/a.wav", wav_file(isolated(:slap, 3) + [Hit { time: 1.5s, touch: :slap }]))
     write_file("kit/pax/b.m4a", "")
-    expect run_command("kit") == CommandResult {
+    write_file("phrase.wav", wav_file(isolated(:bass, 1)))
+    expect run_command("kit phrase.wav") == CommandResult {
       exit_code: 1,
       stdout: examples_report + """
               4      2  pax
@@ -76,5 +77,45 @@ test "input that can't be read is named" with scenarios {
     write_file("kit/gin/b.wav", "ID3")
     expect run_command("kit")
       == CommandResult { exit_code: 2, stderr: "sabar: kit/gin/b.wav: it isn't a WAV file\n" }
+  })
+}
+
+test "a recording's strokes are listed with their times and strengths" with scenarios {
+  with_examples(() => {
+    write_file("phrase.wav", wav_file([
+      Hit { time: 203ms, touch: :bass },
+      Hit { time: 337ms, touch: :stick, force: 0.5 },
+      Hit { time: 911ms, touch: :bass },
+      Hit { time: 911ms, touch: :stick },
+    ]))
+
+    expect run_command("kit phrase.wav") == CommandResult {
+      stdout: examples_report + """
+
+        Strokes: 3, with 1 uncertain
+          time (s)  strength  stroke
+             0.203       100  gin
+             0.337        34  Tàn
+             0.911        77  Tàn / gin (uncertain)
+
+        """,
+    }
+  })
+}
+
+test "a silent recording has no strokes" with scenarios {
+  with_examples(() => {
+    write_file("phrase.wav", wav_file([]))
+    expect run_command("kit phrase.wav")
+      == CommandResult { stdout: examples_report + "\nNo strokes were heard.\n" }
+  })
+}
+
+test "her names come back exactly as written" with scenarios {
+  name = each("GIN", " Pax  ŋ ", "Ta\u{300}n", "\u{200f}پَخ", "<a> & \"b\"")
+  with_examples(() => {
+    write_file("kit/{name}/a.wav", wav_file(isolated(:slap, 3)))
+    write_file("phrase.wav", wav_file(isolated(:slap, 1)))
+    expect run_command("kit phrase.wav").stdout.ends_with("0.100       100  {name}\n")
   })
 }

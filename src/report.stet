@@ -3,6 +3,8 @@ import printf
 import unicode
 import ./examples { ExampleSet }
 import ./kit
+import ./labeling { Stroke }
+import ./verdict { Verdict }
 
 pub fn seconds(time: Duration) -> Text { time.float_seconds().to_fixed(3) }
 
@@ -47,4 +49,28 @@ pub fn of_refusal(refusal: kit.Refusal) -> Text {
     :too_few_examples(names) =>
       "too few clean examples of {names.join(", ")}: each type needs {kit.min_clean_examples}"
   }
+}
+
+pub fn describe(verdict: Verdict) -> Text {
+  claim if verdict is :named(name) { result == name }
+
+  match verdict {
+    :named(name) => name
+    :uncertain(names) => "{names.join(" / ")} (uncertain)"
+    :unmatched => "(uncertain: matches no type)"
+  }
+}
+
+pub fn of_strokes(strokes: [Stroke]) -> Text {
+  if strokes.is_empty() { return "No strokes were heard.\n" }
+
+  uncertain = strokes.count(stroke => stroke.verdict is not :named(_))
+  "Strokes: {strokes.size}, with {uncertain} uncertain\n"
+    + tabulate(
+      Row { figures: ["time (s)", "strength"], names: "stroke" },
+      strokes.map(stroke => Row {
+        figures: [seconds(stroke.time), "{stroke.strength}"],
+        names: describe(stroke.verdict),
+      }),
+    )
 }

@@ -116,8 +116,10 @@ pub fn weigh(learned: Kit, analyzer: Analyzer, times: [Duration], index: Int) ->
   allowance = misfit_allowance * math.sum_of(patch, power => power.sqrt())
 
   together = nmf.mix(foreground + background, patch)
+  var trial = [foreground[0]] + background
   by_type = List.filled_by(candidates.size, k => {
-    alone = nmf.mix([foreground[k]] + background, patch)
+    trial[0] = foreground[k]
+    alone = nmf.mix(trial, patch)
     TypeEvidence {
       misfit: alone.misfit + allowance,
       amplitude: (alone.gains[0] * math.sum(candidates[k])).sqrt(),
