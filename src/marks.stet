@@ -1,0 +1,80 @@
+// Reads the marks with which she divides a recording into repetitions. Audacity's exported labels
+// are in this form too.
+
+pub data Repetition { start: Duration, end: Duration } where 0s <= start < end
+
+pub fn Repetition.length(self) -> Duration { @end - @start }
+
+pub table Mistake | message: Str {
+  not_a_time      | "expected a time, such as 4.25 or 1:04.25"
+  out_of_order    | "marks have to be in order, and repetitions can't overlap"
+  after_recording | "this repetition starts after the recording ends"
+  no_end          | "a repetition needs a mark at its start and another at its end"
+}
+
+pub data BadMark { line: Int, mistake: Mistake }
+
+// A decimal comma is accepted, as French is written.
+fn parse_seconds(text: Str) -> Duration? {
+  if not text.bytes.all(c => c.is_digit() or c is '.' | ',') { return none }
+  Duration.from_float_seconds(try text.replace(",", ".").to_float())
+}
+
+fn parse_time(text: Str) -> Duration? {
+  (minutes, some(rest)) = text.cut(':') else return parse_seconds(text)
+  seconds = try parse_seconds(rest)
+  if seconds >= 1m { return none }
+  1m * (try u32.of(try minutes.to_u64())) + seconds
+}
+
+// A mark with no end of its own runs to the next one.
+type Mark { line: Int, start: Duration, end: Duration? }
+
+fn parse_mark(line: Int, words: [Str]) -> Mark {
+  start = parse_time(words[0]) else fail BadMark { line, mistake: :not_a_time }
+
+  // Anything after the times is a label.
+  if words.size == 1 or not words[1][0].is_digit() { return Mark { line, start, end: none } }
+  end = parse_time(words[1]) else fail BadMark { line, mistake: :not_a_time }
+  Mark { line, start, end: if end == start { none } else { end } }
+}
+
+fn parse_marks(text: Str) -> List<Mark> {
+  var marks = List<Mark>()
+  for index, line in text.trim_prefix("\u{feff}").lines() {
+    words = line.words().list()
+
+    // Audacity writes a label's frequency range on a line that starts with a backslash.
+    if words.is_empty() or words[0].starts_with("#") or words[0] == `\` { continue }
+    marks.push(parse_mark(index + 1, words))
+  }
+
+  marks
+}
+
+pub spec fn are_in_order(repetitions: [Repetition]) -> Bool {
+  every later in 0..repetitions.size {
+    every earlier in 0..later { repetitions[earlier].end <= repetitions[later].start }
+  }
+}
+
+pub fn parse(text: Str, recording_length: Duration) -> List<Repetition> {
+  claim if succeeds { not result.is_empty() and are_in_order(result) }
+
+  marks = parse_marks(text)
+  var repetitions = List<Repetition>()
+  for i, mark in marks {
+    line = mark.line
+    is_closing = i > 0 and i == marks.size - 1 and mark.end is none and marks[i - 1].end is none
+    if is_closing { break }
+
+    end = mark.end else marks.get(i + 1)?.start else fail BadMark { line, mistake: :no_end }
+    earliest = repetitions.last()?.end else 0s
+    if not (earliest <= mark.start < end) { fail BadMark { line, mistake: :out_of_order } }
+    if mark.start >= recording_length { fail BadMark { line, mistake: :after_recording } }
+    repetitions.push(Repetition { start: mark.start, end })
+  }
+
+  if repetitions.is_empty() { fail BadMark { line: 1, mistake: :no_end } }
+  repetitions
+}

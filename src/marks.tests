@@ -1,0 +1,33 @@
+fn spans(text: Str) -> List<(Duration, Duration)> {
+  parse(text, 2m).map(repetition => (repetition.start, repetition.end))
+}
+
+test "each mark ends one repetition and starts the next" {
+  expect spans("\u{feff}# ceebu jën\r\n0.5\r\n\r\n2,25 faster\r\n1:04.001")
+    == [(0.5s, 2.25s), (2.25s, 64.001s)]
+}
+
+test "Audacity's point and region labels are read" {
+  expect spans("1.000000\t1.000000\t1\n3.000000\t3.000000\t2\n") == [(1s, 3s)]
+  expect spans("1.0\t3.0\tfirst\n\\\t100\t900\n5.0\t7.0\t\n") == [(1s, 3s), (5s, 7s)]
+}
+
+test "the recording may stop before the last repetition's time is up" {
+  expect spans("119\n121") == [(119s, 121s)]
+}
+
+test "a mistake is reported with its line" {
+  time = each("soon", "-1", "1e3", "1:60", "1:2:3", "1,2,3", "2 3x", "99999999999999999999999")
+  expect spans("0\n{time}") fails BadMark { line: 2, mistake: :not_a_time }
+  expect spans("1\n3\n2") fails BadMark { line: 2, mistake: :out_of_order }
+  expect spans("1\n1") fails BadMark { line: 1, mistake: :out_of_order }
+  expect spans("1 3\n2 4") fails BadMark { line: 2, mistake: :out_of_order }
+  expect spans("1\n120\n130") fails BadMark { line: 2, mistake: :after_recording }
+  expect spans("1 3\n4") fails BadMark { line: 2, mistake: :no_end }
+  expect spans(each("", "1")) fails BadMark { line: 1, mistake: :no_end }
+}
+
+test "any text is read or refused" (before: Text, after: Text) {
+  repetitions = parse("{before}\n5\n6 {after}", 2m) catch _ { return }
+  expect not repetitions.is_empty()
+}
