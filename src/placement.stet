@@ -1,0 +1,121 @@
+// Works out which strokes of different repetitions are the same place in the phrase. Places come
+// from her playing alone, and there's no grid.
+import math
+import ./alignment
+import ./labeling { Stroke }
+import ./marks { Repetition }
+
+// A stroke that comes this much ahead of a mark belongs to what follows the mark.
+pub const anticipation = 60ms
+
+// A stroke can be this far from its place, at its own repetition's tempo.
+const reach = 80ms
+
+// A stroke within the repetition at this index.
+pub data Played { stroke: Stroke, index: Int, repetition: Repetition }
+
+pub fn Played.after_mark(self) -> Duration { @stroke.time - @repetition.start }
+
+// Returns how far through its repetition the stroke is, as a fraction.
+pub fn Played.position(self) -> F64 {
+  @after_mark().float_seconds() / @repetition.length().float_seconds()
+}
+
+pub fn belongs_to(time: Duration, repetition: Repetition) -> Bool {
+  repetition.start - anticipation <= time < repetition.end - anticipation
+}
+
+pub proof fn no_stroke_is_in_two_repetitions(time: Duration, repetitions: [Repetition]) {
+  require marks.are_in_order(repetitions)
+  claim every later in 0..repetitions.size {
+    every earlier in 0..later {
+      not (belongs_to(time, repetitions[earlier]) and belongs_to(time, repetitions[later]))
+    }
+  }
+}
+
+pub proof fn no_stroke_is_lost_at_a_mark(time: Duration, first: Repetition, second: Repetition) {
+  require first.end == second.start, first.start <= time < second.end - 60ms
+  claim belongs_to(time, first) or belongs_to(time, second)
+}
+
+pub fn played_in(strokes: [Stroke], index: Int, repetition: Repetition) -> List<Played> {
+  inside = strokes.filter(stroke => belongs_to(stroke.time, repetition))
+  inside.map(stroke => Played { stroke, index, repetition })
+}
+
+// One place in the phrase, with at most one stroke from each repetition.
+pub type Place {
+  pub readonly strokes: List<Played> = [],
+  pub readonly name_counts: Map<Text, Int> = Map(),
+  position_total: F64 = 0.0,
+}
+  // An uncertain stroke is never counted under a name.
+  claim every name: Text {
+    (@name_counts.get(name) else 0)
+      == @strokes.count(played => played.stroke.verdict == :named(name))
+  }
+
+fn Place.add(edit self, take played: Played) {
+  if played.stroke.verdict is :named(name) { @name_counts.increment(name) }
+  @position_total += played.position()
+  @strokes.push(played)
+}
+
+fn Place.mean(self, measure: fn(Played) -> F64) -> F64 {
+  math.sum_of(@strokes, measure) / F64(@strokes.size)
+}
+
+pub fn Place.position(self) -> F64 { @position_total / F64(@strokes.size) }
+
+pub fn Place.strength(self) -> F64 { @mean(played => F64(played.stroke.strength)) }
+
+pub fn Place.seconds_after_mark(self) -> F64 {
+  @mean(played => played.after_mark().float_seconds())
+}
+
+pub fn Place.uncertain_count(self) -> Int {
+  @strokes.count(played => played.stroke.verdict is not :named(_))
+}
+
+// Returns how many seconds late each stroke is for this place, at its own repetition's tempo.
+pub fn Place.lateness(self) -> List<F64> {
+  @strokes.map(
+    played => (played.position() - @position()) * played.repetition.length().float_seconds()
+  )
+}
+
+// Returns the standard deviation of `lateness`, which a single stroke doesn't have.
+pub fn Place.spread(self) -> F64? {
+  if @strokes.size < 2 { return none }
+  (math.sum_of(@lateness(), late => late * late) / F64(@strokes.size - 1)).sqrt()
+}
+
+// Returns the fraction of this place's strokes that have the same name as `stroke`.
+fn Place.agreement(self, stroke: Stroke) -> F64 {
+  :named(name) = stroke.verdict else return 0.0
+  F64(@name_counts.get(name) else 0) / F64(@strokes.size)
+}
+
+// Returns the places in order. The strokes have to be in order too.
+pub fn find_places(strokes: [Stroke], repetitions: [Repetition]) -> List<Place> {
+  var places = List<Place>()
+  for index, repetition in repetitions {
+    played = played_in(strokes, index, repetition)
+    paired = alignment.pair(
+      played.map(one => one.position()),
+      places.map(place => place.position()),
+      reach.float_seconds() / repetition.length().float_seconds(),
+      (item, target) => places[target].agreement(played[item].stroke),
+    )
+
+    for item, target in paired {
+      if target is none { places.push(Place {}) }
+      places[target else (places.size - 1)].add(played[item])
+    }
+
+    places.sort_by(place => place.position())
+  }
+
+  places
+}

@@ -1,0 +1,57 @@
+fn stroke(ms: Int, name: Str = "gin") -> Stroke {
+  Stroke { time: 1ms * ms, verdict: :named(name), strength: 50 }
+}
+
+fn marked(times: [Duration]) -> List<Repetition> {
+  List.filled_by(times.size - 1, i => Repetition { start: times[i], end: times[i + 1] })
+}
+
+fn grouped(strokes: [Stroke], times: [Duration]) -> List<List<Int>> {
+  find_places(strokes, marked(times)).map(place => place.strokes.map(one => one.stroke.time.ms()))
+}
+
+test "a place is the mean of what she played" {
+  [place] = find_places([stroke(300), stroke(1310), stroke(2320)], marked([0s, 1s, 2s, 3s]))
+    else panic("there should be one place")
+  expect place.position().is_near(0.31, 1e-9) and place.seconds_after_mark().is_near(0.31, 1e-9)
+  expect place.spread() is some(spread) and spread.is_near(0.01, 1e-9)
+}
+
+test "speeding up isn't mistaken for uneven playing" {
+  [place] = find_places([stroke(1500), stroke(2750)], marked([0s, 2s, 3s]))
+    else panic("there should be one place")
+  expect place.position() == 0.75 and place.spread() == 0.0
+}
+
+test "a stroke just ahead of a mark opens the next repetition" {
+  strokes = [500, 1010, 1980, 2990].map(ms => stroke(ms))
+  expect grouped(strokes, [1s, 2s, 3s]) == [[1010, 1980]]
+}
+
+test "a dropped or added stroke doesn't shift the rest" {
+  strokes = [0, 100, 200, 1000, 1200, 2000, 2050, 2100, 2200].map(ms => stroke(ms))
+  expect grouped(strokes, [0s, 1s, 2s, 3s])
+    == [[0, 1000, 2000], [2050], [100, 2100], [200, 1200, 2200]]
+}
+
+test "a flam keeps its two places when it comes late" {
+  strokes = [stroke(500), stroke(530, "tan"), stroke(1535), stroke(1565, "tan")]
+  expect grouped(strokes, [0s, 1s, 2s]) == [[500, 1535], [530, 1565]]
+}
+
+test "an uncertain stroke counts for timing, but under neither name" {
+  unsure = Stroke { ..stroke(1500), verdict: :uncertain(["gin", "tan"]) }
+  [place] =
+    find_places([stroke(500), unsure], marked([0s, 1s, 2s])) else panic("there should be one place")
+  expect place.name_counts == Map.of_pairs([("gin", 1)]) and place.uncertain_count() == 1
+}
+
+test "every marked stroke is in one place, unchanged" (times: List<u16>) {
+  strokes = times.map(time => Int(time) * 37 % 2000).sorted().map(ms => stroke(ms, "{ms % 3}"))
+  places = find_places(strokes, marked([200ms, 700ms, 1100ms, 1150ms, 1900ms]))
+  placed = places.flat_map(place => place.strokes.map(one => one.stroke))
+  expect placed.sorted_by(one => one.time) == strokes.filter(one => 140ms <= one.time < 1840ms)
+  for place in places {
+    expect Set.of(place.strokes.map(one => one.index)).size == place.strokes.size
+  }
+}
