@@ -1,6 +1,7 @@
 // Reads the teacher's files.
 import io
 import ./examples { ExampleSet, Take }
+import ./marks { Repetition }
 import ./sound { Sound }
 import ./wav
 
@@ -9,6 +10,12 @@ pub data BadInput { message: Text }
 pub fn read_sound(path: Path) -> Sound {
   wav.decode(io.read(path)) catch wav.Problem(problem) {
     fail BadInput { message: "{path.text()}: {problem.message}" }
+  }
+}
+
+pub fn read_marks(path: Path, recording_length: Duration) -> List<Repetition> {
+  marks.parse(io.read_text(path), recording_length) catch marks.BadMark(bad) {
+    fail BadInput { message: "{path.text()}: line {bad.line}: {bad.mistake.message}" }
   }
 }
 

@@ -4,13 +4,15 @@ import system
 import ./inputs
 import ./kit
 import ./labeling
+import ./placement
 import ./report
 
 // Learns a drummer's strokes from examples, and marks them in a recording.
 data Options {
   examples: cli.File,  // a folder that holds, for each stroke, a folder of WAV files with its name
   recording: cli.File?,  // the WAV file to label. Without it, only the examples are checked
-}
+  marks: cli.File?,  // a text file of the times at which repetitions start, and the last one ends
+} where recording is not none or marks is none, "--marks needs a RECORDING"
 
 Options is cli.Cli { examples as "EXAMPLES", recording as "RECORDING" }
 
@@ -24,8 +26,23 @@ fn run(options: Options) {
 
   recording_file = options.recording else return
   recording = inputs.read_sound(recording_file.path())
+  repetitions = if options.marks is some(file) {
+    inputs.read_marks(file.path(), recording.length())
+  } else {
+    []
+  }
+
   strokes = labeling.label(learned, recording)
   io.write_stdout("\n" + report.of_strokes(strokes))
+
+  places = placement.find_places(strokes, repetitions)
+  if not repetitions.is_empty() {
+    io.write_stdout("\n" + report.of_repetitions(strokes, repetitions))
+  }
+
+  if not places.is_empty() {
+    io.write_stdout("\n" + report.of_places(places, repetitions.size))
+  }
 }
 
 fn complain(exit_code: u8, message: Str) -> u8 {

@@ -119,3 +119,47 @@ test "her names come back exactly as written" with scenarios {
     expect run_command("kit phrase.wav").stdout.ends_with("0.100       100  {name}\n")
   })
 }
+
+// A count-in, and then three repetitions. The last one ends with both strokes at once.
+fn write_practice() {
+  gins = [600, 1590, 2610, 2970].map(ms => Hit { time: 1ms * ms, touch: :bass })
+  tans = [100, 950, 1960, 2970].map(ms => Hit { time: 1ms * ms, touch: :stick })
+  write_file("phrase.wav", wav_file(gins + tans))
+  write_file("marks.txt", "0.6\n1.6\n2.6\n3.6\n")
+}
+
+test "placement is summarized, and marks leave the strokes as they were" with scenarios {
+  with_examples(() => {
+    write_practice()
+    expect run_command("kit phrase.wav --marks marks.txt") == CommandResult {
+      stdout: run_command("kit phrase.wav").stdout + """
+
+        Repetitions: 3, with 1 stroke outside them
+          number  start (s)  length (s)  strokes
+               1      0.600       1.000  2
+               2      1.600       1.000  2
+               3      2.600       1.000  2
+
+        Placement
+          place (%)  after mark (ms)  spread (ms)  strength  played  stroke
+                0.0                0           10        93     3/3  gin ×3
+               36.0              360           10        70     3/3  Tàn ×2, (uncertain) ×1
+
+        """,
+    }
+  })
+}
+
+test "a mistake in the marks stops the run before labeling" with scenarios {
+  with_examples(() => {
+    write_practice()
+    write_file("marks.txt", "0.6\nsoon\n")
+    expect run_command("kit phrase.wav --marks marks.txt") == CommandResult {
+      exit_code: 2,
+      stdout: examples_report,
+      stderr: "sabar: marks.txt: line 2: expected a time, such as 4.25 or 1:04.25\n",
+    }
+
+    expect run_command("kit --marks marks.txt").exit_code == 2
+  })
+}

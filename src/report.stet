@@ -4,27 +4,29 @@ import unicode
 import ./examples { ExampleSet }
 import ./kit
 import ./labeling { Stroke }
+import ./marks { Repetition }
+import ./placement { Place }
 import ./verdict { Verdict }
 
 pub fn seconds(time: Duration) -> Text { time.float_seconds().to_fixed(3) }
 
-type Row { figures: List<Text>, names: Text }
+type Row { figures: List<Text>, last: Text }
 
-// Names end each line and bypass the formatter, which would trim them and drop direction marks.
+// Names go in the last column, which bypasses the formatter, since that would drop direction marks.
 fn tabulate(header: Row, body: [Row]) -> Text {
   rows = [header] + body
   alignments = List.filled(header.figures.size, unicode.Align.right)
   aligned = unicode.format_table(rows.map(row => row.figures), alignments)
   var text = ""
-  for i, line in aligned.lines() { text.add("  {line}  {rows[i].names}\n") }
+  for i, line in aligned.lines() { text.add("  {line}  {rows[i].last}\n") }
   text
 }
 
 pub fn of_examples(sets: [ExampleSet], skipped: [Text]) -> Text {
   var text = "Examples\n"
-    + tabulate(Row { figures: ["found", "clean"], names: "stroke" }, sets.map(set => Row {
+    + tabulate(Row { figures: ["found", "clean"], last: "stroke" }, sets.map(set => Row {
       figures: ["{set.examples.size}", "{set.clean_count()}"],
-      names: set.name,
+      last: set.name,
     }))
 
   for set in sets {
@@ -67,10 +69,60 @@ pub fn of_strokes(strokes: [Stroke]) -> Text {
   uncertain = strokes.count(stroke => stroke.verdict is not :named(_))
   "Strokes: {strokes.size}, with {uncertain} uncertain\n"
     + tabulate(
-      Row { figures: ["time (s)", "strength"], names: "stroke" },
+      Row { figures: ["time (s)", "strength"], last: "stroke" },
       strokes.map(stroke => Row {
         figures: [seconds(stroke.time), "{stroke.strength}"],
-        names: describe(stroke.verdict),
+        last: describe(stroke.verdict),
       }),
     )
+}
+
+pub fn of_repetitions(strokes: [Stroke], repetitions: [Repetition]) -> Text {
+  var rows = List<Row>(), outside = strokes.size
+  for index, repetition in repetitions {
+    count = strokes.count(stroke => placement.belongs_to(stroke.time, repetition))
+    outside -= count
+    rows.push(Row {
+      figures: ["{index + 1}", seconds(repetition.start), seconds(repetition.length())],
+      last: "{count}",
+    })
+  }
+
+  "Repetitions: {repetitions.size}, with {outside.with_noun("stroke", "strokes")} outside them\n"
+    + tabulate(Row { figures: ["number", "start (s)", "length (s)"], last: "strokes" }, rows)
+}
+
+// Adding 0 turns a negative zero into a plain one.
+pub fn rounded(number: F64, places: Int) -> Text {
+  (number.round_to(places) + 0.0).to_fixed(places)
+}
+
+pub fn milliseconds(in_seconds: F64) -> Text { rounded(1000.0 * in_seconds, 0) }
+
+// Lists what was played at a place, commonest first.
+fn tally(place: Place) -> Text {
+  entries = place.name_counts.entry_list().sorted_by(entry => -entry.value)
+  var parts = entries.map(entry => "{entry.key} ×{entry.value}")
+  if place.uncertain_count() > 0 { parts.push("(uncertain) ×{place.uncertain_count()}") }
+  parts.join(", ")
+}
+
+fn place_row(place: Place, repetition_count: Int) -> Row {
+  figures: List<Text> = [
+    rounded(100.0 * place.position(), 1),
+    milliseconds(place.seconds_after_mark()),
+    place.spread().map(spread => milliseconds(spread)) else "-",
+    rounded(place.strength(), 0),
+    "{place.strokes.size}/{repetition_count}",
+  ]
+
+  Row { figures, last: tally(place) }
+}
+
+pub fn of_places(places: [Place], repetition_count: Int) -> Text {
+  figures: List<Text> = ["place (%)", "after mark (ms)", "spread (ms)", "strength", "played"]
+  "Placement\n" + tabulate(
+    Row { figures, last: "stroke" },
+    places.map(place => place_row(place, repetition_count)),
+  )
 }
