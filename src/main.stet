@@ -1,6 +1,9 @@
 import cli
 import io
+import printf
 import system
+import ./chart
+import ./chart_file
 import ./inputs
 import ./kit
 import ./labeling
@@ -12,9 +15,15 @@ data Options {
   examples: cli.File,  // a folder that holds, for each stroke, a folder of WAV files with its name
   recording: cli.File?,  // the WAV file to label. Without it, only the examples are checked
   marks: cli.File?,  // a text file of the times at which repetitions start, and the last one ends
-} where recording is not none or marks is none, "--marks needs a RECORDING"
+  chart: cli.File?,  // where to save a timing chart, as SVG
+}
+  where recording is not none or (marks is none and chart is none),
+    "--marks and --chart need a RECORDING"
 
 Options is cli.Cli { examples as "EXAMPLES", recording as "RECORDING" }
+
+// The chart is for sharing, so its title leaves out her folders.
+fn file_name(path: Str) -> Str { path.cut_last('/').1 else path }
 
 fn run(options: Options) {
   // Labeling never begins unless every type was accepted.
@@ -42,6 +51,12 @@ fn run(options: Options) {
 
   if not places.is_empty() {
     io.write_stdout("\n" + report.of_places(places, repetitions.size))
+  }
+
+  if options.chart is some(file) {
+    title = printf.replace_control_chars(file_name(recording_file.text()))
+    names = learned.types.map(stroke_type => stroke_type.name)
+    chart_file.save(file.path(), chart.draw(title, names, strokes, repetitions, places).text())
   }
 }
 

@@ -1,5 +1,5 @@
 // These tests run the real main on a simulated machine.
-import server/scenarios { CommandResult, run_command, write_file }
+import server/scenarios { CommandResult, read_file, read_file_bytes, run_command, write_file }
 import ./drum { Hit, Studio, isolated }
 
 fn wav_file(hits: [Hit], studio: Studio = Studio {}) -> List<u8> {
@@ -161,5 +161,26 @@ test "a mistake in the marks stops the run before labeling" with scenarios {
     }
 
     expect run_command("kit --marks marks.txt").exit_code == 2
+  })
+}
+
+test "a chart is saved, and can be drawn again" with scenarios {
+  with_examples(() => {
+    write_practice()
+    expect run_command("kit phrase.wav --chart c.svg").exit_code == 0
+    expect read_file("c.svg") is some(unmarked) and unmarked.contains("gin at 1.590 s")
+    expect run_command("kit phrase.wav --marks marks.txt --chart c.svg").exit_code == 0
+    expect read_file("c.svg") is some(marked) and marked.contains("Repetition 3")
+  })
+}
+
+test "a chart never replaces one of her own files" with scenarios {
+  path = each("phrase.wav", "marks.txt", "kit/gin/a.wav")
+  with_examples(() => {
+    write_practice()
+    before = read_file_bytes(path)
+    refused = run_command("kit phrase.wav --chart {path}")
+    expect refused.exit_code == 2 and refused.stderr.contains("it isn't an earlier chart")
+    expect read_file_bytes(path) == before
   })
 }

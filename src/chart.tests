@@ -1,0 +1,38 @@
+const two_names: List<Text> = ["gin", "<t&n>"]
+
+fn drawing(strokes: [Stroke], repetitions: [Repetition] = []) -> Text {
+  draw("phrase", two_names, strokes, repetitions, placement.find_places(strokes, repetitions))
+    .text()
+}
+
+fn gin_at(time: Duration) -> Stroke { Stroke { time, verdict: :named("gin"), strength: 100 } }
+
+// Returns the x of each circle, from the left of its staff.
+fn circles(svg: Str) -> List<F64> {
+  first_number = svg.split_text("x1='").list()[1].cut('\'').0
+  left = first_number.to_float() else panic("a staff starts with a line")
+  svg.split_text("cx='")
+    .list()[1..]
+    .filter_map(rest => rest.cut('\'').0.to_float())
+    .map(x => (x - left).round_to(2))
+}
+
+test "a stroke is drawn at its own time, to the millisecond" {
+  expect circles(drawing([1s, 1.001s, 9s].map(time => gin_at(time)))) == [240.0, 240.24, 240.0]
+}
+
+test "the average comes first, and then each repetition as it was played" {
+  repetitions = [Repetition { start: 1s, end: 2s }, Repetition { start: 2s, end: 4s }]
+  expect circles(drawing([gin_at(1.02s), gin_at(1.98s)], repetitions)) == [4.8, 19.2, -9.6]
+}
+
+test "an uncertain stroke is hollow, on each line that it might be on" {
+  svg = drawing([Stroke { ..gin_at(1s), verdict: :uncertain(two_names) }])
+  expect svg.count("fill='white' stroke") == 2 and svg.count(">?<") == 2
+}
+
+test "a name can't break the drawing" { expect drawing([gin_at(1s)]).contains(">&lt;t&amp;n&gt;<") }
+
+test "repetitions with no strokes are drawn empty" {
+  expect circles(drawing([], [Repetition { start: 1s, end: 2s }])) == []
+}
