@@ -44,12 +44,13 @@ fn unmarked_staffs(strokes: [Stroke]) -> List<Staff> {
   })
 }
 
-// Returns the names that were given outright most often at a place, or failing that, all those
-// that its strokes might have.
+// Returns the name that most of a place's strokes were given, or else all that they might have.
 fn usual_names(place: Place) -> List<Text> {
-  most = place.name_counts.values().max()
-    else return Set.of(place.strokes.flat_map(played => played.stroke.verdict.names())).keys()
-  place.name_counts.filter((_, count) => count == most).keys()
+  for name, count in place.name_counts {
+    if 2 * count > place.strokes.size { return [name] }
+  }
+
+  Set.of(place.strokes.flat_map(played => played.stroke.verdict.names())).keys()
 }
 
 // Shows the places that she played in at least half of the repetitions.

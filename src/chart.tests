@@ -36,3 +36,9 @@ test "a name can't break the drawing" { expect drawing([gin_at(1s)]).contains(">
 test "repetitions with no strokes are drawn empty" {
   expect circles(drawing([], [Repetition { start: 1s, end: 2s }])) == []
 }
+
+test "a place is uncertain on average unless most of its strokes agree" {
+  repetitions = [Repetition { start: 1s, end: 2s }, Repetition { start: 2s, end: 3s }]
+  strokes = [gin_at(1s), Stroke { ..gin_at(2s), verdict: :uncertain(two_names) }]
+  expect usual_names(placement.find_places(strokes, repetitions)[0]) == two_names
+}
