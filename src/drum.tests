@@ -18,7 +18,7 @@ pub table Touch | modes: [F64; 7]                       | ring: F64 | crack: F64
 
 pub data Hit { time: Duration, touch: Touch, force: F64 = 1.0 }
 
-pub data Studio { seed: u64 = 1, rate: SampleRate = 16_000, hiss: F64 = 0.0003 }
+pub data Studio { seed: u64 = 1, rate: SampleRate = 16_000, hiss: F64 = 0.0003, offset: F64 = 0.0 }
 
 fn varied(edit rng: Rng, value: F64, spread: F64) -> F64 { value * (spread * rng.normal()).exp() }
 
@@ -51,7 +51,10 @@ fn add_crack(edit out: [F32], hit: Hit, rate: F64, edit rng: Rng) {
 pub fn Studio.record(self, hits: [Hit]) -> Sound {
   var rng = random.new(@seed), recorded = Sound { rate: @rate, samples: [] }
   length = (hits.map(hit => hit.time).max() else 0s) + 500ms
-  for _ in 0..recorded.samples_in(length) { recorded.samples.push(F32(@hiss * rng.normal())) }
+  for _ in 0..recorded.samples_in(length) {
+    recorded.samples.push(F32(@offset + @hiss * rng.normal()))
+  }
+
   for hit in hits {
     start = recorded.samples_in(hit.time)
     add_modes(edit recorded.samples[start..], hit, F64(@rate), edit rng)

@@ -8,9 +8,12 @@ import ./wav
 pub data BadInput { message: Text }
 
 pub fn read_sound(path: Path) -> Sound {
-  wav.decode(io.read(path)) catch wav.Problem(problem) {
+  var decoded = wav.decode(io.read(path)) catch wav.Problem(problem) {
     fail BadInput { message: "{path.text()}: {problem.message}" }
   }
+
+  decoded.remove_offset()
+  decoded
 }
 
 pub fn read_marks(path: Path, recording_length: Duration) -> List<Repetition> {

@@ -42,6 +42,13 @@ test "examples can be checked on their own" with scenarios {
   })
 }
 
+test "a recorder's constant offset isn't taken for noise" with scenarios {
+  with_examples(() => {
+    write_file("kit/gin/a.wav", wav_file(isolated(:bass, 3), Studio { offset: 0.1 }))
+    expect run_command("kit") == CommandResult { stdout: examples_report }
+  })
+}
+
 test "a type with too few clean examples is refused before any labeling" with scenarios {
   with_examples(() => {
     write_file("kit/pax/a.wav", wav_file(isolated(:slap, 3) + [Hit { time: 1.5s, touch: :slap }]))

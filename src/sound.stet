@@ -1,4 +1,5 @@
 // A recording in memory, mixed down to one channel.
+import math
 
 // Samples a second, from a telephone's to the fastest studio converter's.
 pub type SampleRate = Int where 8000 <= it <= 768_000
@@ -23,6 +24,12 @@ pub fn Sound.length(self) -> Duration { @time_of(@samples.size) }
 // A sound is silent before its start and after its end.
 pub fn Sound.sample(self, at: Int) -> F64 {
   if 0 <= at < @samples.size { F64(@samples[at]) } else { 0.0 }
+}
+
+// Some recorders add a constant to every sample, which would be measured as a low hum.
+pub fn Sound.remove_offset(edit self) {
+  offset = F32(math.sum_of(@samples, sample => F64(sample)) / F64(@samples.size))
+  for edit sample in @samples { sample -= offset }
 }
 
 test "a sample's time leads back to that sample" (rate: SampleRate, sample: u32) {

@@ -88,8 +88,9 @@ fn read_samples(format: Format, chunk: [u8]) -> Sound {
       if encoding.limit <= level.abs() <= 1.0 { is_at_limit = true }
     }
 
+    // This refuses NaN too, and leaves room to subtract one sample from another.
     sample = F32(total / F64(format.channels))
-    if not sample.is_finite() { fail Problem.damaged }
+    if not (sample.abs() <= F32.max_value() / 2.0) { fail Problem.damaged }
     if is_at_limit { mixed.at_full_scale.push(mixed.samples.size) }
     mixed.samples.push(sample)
   }
