@@ -12,6 +12,7 @@ const clearance = power_ratio(20.0)
 const max_samples_at_full_scale = 3
 
 const loudest_echo = power_ratio(-15.0)
+const faintest = power_ratio(-25.0)
 const min_likeness = 0.65
 
 pub table Flaw  | message: Str {
@@ -19,6 +20,7 @@ pub table Flaw  | message: Str {
   crowded       | "another stroke comes within a quarter of a second"
   noisy         | "there's too much noise or ringing just before it"
   cut_off       | "the file ends while it's still ringing"
+  faint         | "it's far fainter than another example in its file"
   unlike_others | "it doesn't sound like the other examples"
 }
 
@@ -50,7 +52,7 @@ fn flaw_of(analyzer: Analyzer, all_attacks: [Int], attack: Int, peak_power: F64)
 
   quiet = peak_power / clearance
   if math.sum(analyzer.spectrum_at(attack - reach)) > quiet { return :noisy }
-  if end < attack + length and math.sum(analyzer.spectrum_at(end - reach)) > quiet {
+  if end + reach < attack + length and math.sum(analyzer.spectrum_at(end - reach)) > quiet {
     return :cut_off
   }
 
@@ -71,14 +73,27 @@ fn strokes_in(analyzer: Analyzer) -> List<(Int, Shape)> {
   strokes
 }
 
+// Taps and creaks between her strokes could otherwise outnumber them, and be learned instead.
+fn flag_faint(edit examples: [Example]) {
+  loudest = clean_shapes(examples).max_by(one => one.peak_power()) else return
+  for edit example in examples {
+    if example.flaw is none and example.shape.peak_power() < faintest * loudest.peak_power() {
+      example.flaw = :faint
+    }
+  }
+}
+
 fn examples_in(source: Take) -> List<Example> {
   analyzer = shape.analyzer_for(source.sound, spectrum.band_count(source.sound.rate))
   strokes = strokes_in(analyzer)
   all_attacks = strokes.map(((attack, _)) => attack)
-  strokes.map(((attack, measured)) => {
+  var examples = strokes.map(((attack, measured)) => {
     flaw = flaw_of(analyzer, all_attacks, attack, measured.peak_power())
     Example { file: source.file, time: source.sound.time_of(attack), shape: measured, flaw }
   })
+
+  flag_faint(edit examples)
+  examples
 }
 
 // A cough, or a stroke in the wrong folder, would otherwise be learned as part of the type.

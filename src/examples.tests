@@ -52,3 +52,15 @@ test "a stroke's own echo neither spoils it nor counts as another" {
   hits = [Hit { time: 100ms, touch: :slap }, Hit { time: 180ms, touch: :slap, force: 0.1 }]
   expect flaws(Studio {}.record(hits)) == [none]
 }
+
+test "faint taps don't count as examples, even if they outnumber the strokes" {
+  taps = [100ms, 500ms, 900ms].map(time => Hit { time, touch: :stick, force: 0.03 })
+  hits = taps + [Hit { time: 1.5s, touch: :bass }]
+  expect flaws(Studio { hiss: 0.00001 }.record(hits)) == [:faint, :faint, :faint, none]
+}
+
+test "a quarter of a second of a stroke is enough" {
+  var recorded = Studio {}.record(drum.isolated(:bass, 1))
+  recorded.samples.truncate(recorded.samples_in(349ms))
+  expect flaws(recorded) == [none]
+}

@@ -18,8 +18,8 @@ const first_age = -frame_reach
 pub const last_age = length - frame_reach
 const frame_count = (last_age - first_age) / frame_step + 1
 
-// A stroke is recognized by its head, which is this much of it.
-pub const head_length = 80ms
+// Examples are compared by their heads, which are this long.
+const head_length = 80ms
 
 pub type Shape { frames: List<Spectrum> } where frames.size == frame_count
 
@@ -40,8 +40,6 @@ fn flattened(frames: [Spectrum], bands: Int) -> Column {
 fn Shape.head(self, bands: Int) -> Column {
   flattened(@frames[..(head_length - first_age) / frame_step], bands)
 }
-
-pub fn Shape.head_power(self) -> F64 { math.sum(@head(@bands())) }
 
 pub fn Shape.peak_power(self) -> F64 {
   var peak = 0.0
