@@ -1,7 +1,11 @@
 # Notes
 
 ## Open questions
-- The spec doesn't say how few examples are too few, what makes one clean, how close "about equally" is, or how she marks repetitions.
+- There was no recording of a real sabar. Every threshold was set on synthetic drums, and should be tried on her playing, above all `misfit_allowance` in src/separation.stet, which trades wrong names for uncertain ones.
+- How few examples are too few? Here, fewer than three clean ones.
+- How close is "about equally"? Here, a second type fits at least 80% as well as the best, or has at least 60% of the largest amplitude when all the types are mixed.
+- How does she mark repetitions? Here, with a text file of times.
+- Does she have one name for a flam? Here, a type is a single attack, so a flam is listed as two strokes and isn't a clean example. A hand and the stick that land together are one stroke, which is uncertain if they're about as strong.
 
 ## Rules that must always hold
 1. A stroke is listed at the time I played it. Nothing moves it toward a grid or toward my marks.
@@ -11,3 +15,15 @@
 5. A stroke that's still ringing doesn't hide the next one, lend it its name, or get listed twice.
 6. The summary counts each stroke of a repetition once, and invents none.
 7. My recordings are never changed.
+
+## Other rules
+- Audio is WAV, with integer or floating-point samples, from 8 to 768 kHz. Channels are averaged, and files needn't share a rate. A damaged or truncated file stops the run.
+- An example is set aside if it's clipped, is within 250 ms of another stroke, peaks less than 20 dB above the sound before it, is cut off in its first quarter second while still ringing, is 25 dB fainter than another in its file, or is unlike the type's other examples.
+- Hidden files and folders among the examples are ignored, so a name can't start with a dot. Other files that aren't `.wav` files in a stroke's folder are reported as skipped.
+- A name that has a control character, or isn't UTF-8, is refused and not altered.
+- A sound that's 35 dB below the recording's firm strokes isn't listed.
+- A stroke up to 60 ms ahead of a mark belongs to what follows the mark. Strokes outside the marks are listed, but not summarized or charted.
+- A stroke can join a place that's less than 80 ms away, and prefers one with its own name. An uncertain stroke counts toward a place's timing.
+- Marks may have decimal commas, labels and `#` comment lines. A label that starts with a digit needs both times before it. The last repetition may end after the recording does.
+- The chart's average shows the places that were played in at least half of the repetitions, and names one only if most of its strokes agree. Without marks, each staff is four seconds.
+- `--chart` replaces only an empty file, or one that starts with `<svg`.
