@@ -16,6 +16,12 @@ const farthest_lookback = 6
 // Rises within this many frames (15 ms) of a sharper one belong to the same attack.
 const merged_frames = 6
 
+// The windows of this many frames spill over each end of the sound.
+const edge_frames = 2
+
+// A stroke that opens the sound is at its sharpest within this many whole frames.
+const opening_frames = 4
+
 // An attack raises the bands by this many decibels in all. Noise flickers mostly in the narrow low
 // bands, so an average would take it for attacks at low sample rates.
 const min_sharpness = 60.0
@@ -77,8 +83,7 @@ fn is_peak(rises: [Rise], at: Int) -> Bool {
 }
 
 // Returns the frames in which an attack first shows.
-fn attack_frames(frames: [Spectrum]) -> List<Int> {
-  noise = noise_levels(frames)
+fn attack_frames(frames: [Spectrum], noise: [Spectrum]) -> List<Int> {
   rises = parallel.filled_by(frames.size, at => rise_at(frames, at, noise[at / block_frames]))
   var peaks = List<(Int, F64)>()
   for at in 0..rises.size {
@@ -91,12 +96,29 @@ fn attack_frames(frames: [Spectrum]) -> List<Int> {
   peaks.filter(((_, power)) => power >= faintest * firm).map(((at, _)) => at)
 }
 
-// A sound that opens with room noise rises out of nothing too. One that opens on a stroke goes on
-// to be much quieter.
-fn opens_with_noise(frames: [Spectrum]) -> Bool {
+// A stroke's crack dies away within milliseconds, so it's a sharp rise when it's played backward.
+fn opens_with_a_crack(frames: [Spectrum], noise: [F64]) -> Bool {
+  if frames.size < edge_frames + opening_frames + farthest_lookback { return false }
+  backward = frames[edge_frames..][..opening_frames + farthest_lookback].reversed()
+  for at in farthest_lookback..backward.size {
+    if rise_at(backward, at, noise).sharpness >= min_sharpness { return true }
+  }
+
+  false
+}
+
+// A stroke that's too dull to have a crack still starts from rest, as a ring that's cut into
+// doesn't. Unlike room noise, it's far above the quiet stretches, or about as loud as the later
+// strokes if they never let the sound get quiet.
+fn opens_with_a_thud(sound: Sound, frames: [Spectrum], peaks: [Int]) -> Bool {
   totals = frames.map(frame => math.sum(frame))
-  opening = totals.first_items(merged_frames).max_by(total => total) else return false
-  opening < power_ratio(12.0) * totals.sorted_by(total => total)[totals.size / 10]
+  levels = peaks.filter_map(at => totals[at..].first_items(merged_frames).max_by(total => total))
+  [opening, ..] = levels else return false
+  if sound.sample(0).powi(2) >= power_ratio(-20.0) * opening { return false }
+
+  later = levels[1..].sorted_by(level => level)
+  opening >= power_ratio(12.0) * totals.sorted_by(total => total)[totals.size / 10]
+    or (later.get(later.size / 2) is some(usual) and opening >= power_ratio(-9.0) * usual)
 }
 
 // Returns the first sample of each attack, in order.
@@ -104,12 +126,18 @@ pub fn find(sound: Sound) -> List<Int> {
   analyzer = Analyzer(sound, window_length, spectrum.band_count(sound.rate))
   step = sound.samples_in(frame_step)
   frames = parallel.filled_by(sound.samples.size / step, at => analyzer.spectrum_at(at * step))
+  noise = noise_levels(frames)
+  peaks = attack_frames(frames, noise)
   var found = List<Int>()
-  for at in attack_frames(frames) {
-    if at < nearest_lookback and opens_with_noise(frames) { continue }
+  for at in peaks {
+    // Whatever a sound opens with rises out of nothing, even if it's only noise or a ring.
+    if at < nearest_lookback
+        and not (opens_with_a_crack(frames, noise[0]) or opens_with_a_thud(sound, frames, peaks)) {
+      continue
+    }
 
     // The window spills over the end here, where a ring that's cut off sounds like a click.
-    if at >= frames.size - 2 { continue }
+    if at >= frames.size - edge_frames { continue }
     if change_point.find(sound, (at - 4) * step, (at + 3) * step) is some(sample) {
       found.push(sample)
     }

@@ -1,7 +1,8 @@
 import ./drum { Hit, Studio, Touch }
 
-fn expect_found(studio: Studio, hits: [Hit]) {
-  recorded = studio.record(hits)
+fn expect_found(studio: Studio, hits: [Hit]) { expect_found_in(studio.record(hits), hits) }
+
+fn expect_found_in(recorded: Sound, hits: [Hit]) {
   times = find(recorded).map(sample => recorded.time_of(sample))
   expect times.size == hits.size
   for i, hit in hits { expect (times[i] - hit.time).abs() <= 2ms }
@@ -24,6 +25,49 @@ test "a flam is two attacks" {
 
 test "a stroke on the very first sample is found" {
   expect_found(Studio { hiss: each(0.0, 0.001) }, [Hit { time: 0s, touch: each(Touch.all) }])
+}
+
+test "the first stroke is found even if the sound never gets quiet" {
+  (first, touch) = (each(0ms, 3ms, 6ms), each(Touch.all))
+  hits = List.filled_by(8, i => Hit { time: first + 125ms * i, touch })
+  var recorded = Studio { rate: each(8000, 44_100) }.record(hits)
+  recorded.samples.truncate(recorded.samples_in(1s))
+  expect_found_in(recorded, hits)
+}
+
+test "a soft first stroke is found before loud ones that never get quiet" {
+  loud = List.filled_by(7, i => Hit { time: 125ms * (i + 1), touch: :tone })
+  hits = [Hit { time: 0s, touch: each(:slap, :stick), force: 0.2 }] + loud
+  var recorded = Studio {}.record(hits)
+  recorded.samples.truncate(recorded.samples_in(1s))
+  expect_found_in(recorded, hits)
+}
+
+test "a first stroke with no crack is found, with quiet after it or not" {
+  count = each(1, 8)
+  var recorded = Sound { rate: 16_000, samples: List.filled(16_000, F32(0)) }
+  for stroke in 0..count {
+    for i, edit sample in recorded.samples[2000 * stroke..] {
+      sample += F32(0.2 * (-F64(i) / 2500.0).exp() * (0.04 * F64(i)).sin())
+    }
+  }
+
+  expect find(recorded).first() is some(first) and first <= recorded.samples_in(2ms)
+}
+
+test "a recording that starts partway through a ring doesn't open with a stroke" {
+  hits = [Hit { time: 0s, touch: each(:bass, :tone) }, Hit { time: 400ms, touch: :slap }]
+  var recorded = Studio {}.record(hits)
+  recorded.samples.remove_range(0, recorded.samples_in(100ms))
+  expect_found_in(recorded, [Hit { time: 300ms, touch: :slap }])
+}
+
+test "a recording that starts with hum doesn't open with a stroke" {
+  hits = drum.isolated(:slap, each(0, 2))
+  phase = each(0.0, 1.0)
+  var recorded = Studio {}.record(hits)
+  for i, edit sample in recorded.samples { sample += F32(0.02 * (phase + 0.02 * F64(i)).sin()) }
+  expect_found_in(recorded, hits)
 }
 
 test "silence and hiss hold no attacks" {
