@@ -2,6 +2,7 @@
 import math
 import parallel
 import ./change_point
+import ./echoes
 import ./sound { Sound }
 import ./spectrum { Analyzer, Spectrum, power_ratio }
 
@@ -121,8 +122,7 @@ fn opens_with_a_thud(sound: Sound, frames: [Spectrum], peaks: [Int]) -> Bool {
     or (later.get(later.size / 2) is some(usual) and opening >= power_ratio(-9.0) * usual)
 }
 
-// Returns the first sample of each attack, in order.
-pub fn find(sound: Sound) -> List<Int> {
+fn scan(sound: Sound) -> List<Int> {
   analyzer = Analyzer(sound, window_length, spectrum.band_count(sound.rate))
   step = sound.samples_in(frame_step)
   frames = parallel.filled_by(sound.samples.size / step, at => analyzer.spectrum_at(at * step))
@@ -144,4 +144,19 @@ pub fn find(sound: Sound) -> List<Int> {
   }
 
   found
+}
+
+// `attacks` has the first sample of each, in order. If the room has echoes, `dry` is the sound
+// without them.
+pub data Found { attacks: List<Int>, dry: Sound? = none }
+
+pub fn find(sound: Sound) -> Found {
+  heard = scan(sound)
+  room = echoes.measure(sound, heard)
+  if room.is_empty() { return Found { attacks: heard } }
+
+  // Canceling an echo that isn't there would add one.
+  dry = echoes.cancel(sound, room)
+  attacks = scan(dry)
+  if attacks.size <= heard.size { Found { attacks, dry } } else { Found { attacks: heard } }
 }

@@ -3,7 +3,7 @@ import ./drum { Hit, Studio, Touch }
 fn expect_found(studio: Studio, hits: [Hit]) { expect_found_in(studio.record(hits), hits) }
 
 fn expect_found_in(recorded: Sound, hits: [Hit]) {
-  times = find(recorded).map(sample => recorded.time_of(sample))
+  times = find(recorded).attacks.map(sample => recorded.time_of(sample))
   expect times.size == hits.size
   for i, hit in hits { expect (times[i] - hit.time).abs() <= 2ms }
 }
@@ -52,7 +52,7 @@ test "a first stroke with no crack is found, with quiet after it or not" {
     }
   }
 
-  expect find(recorded).first() is some(first) and first <= recorded.samples_in(2ms)
+  expect find(recorded).attacks.first() is some(first) and first <= recorded.samples_in(2ms)
 }
 
 test "a recording that starts partway through a ring doesn't open with a stroke" {
@@ -72,15 +72,35 @@ test "a recording that starts with hum doesn't open with a stroke" {
 
 test "silence and hiss hold no attacks" {
   expect_found(Studio { hiss: each(0.0, 0.0001, 0.1), rate: each(8000, 44_100) }, [])
-  expect find(Sound { rate: 8000, samples: [] }) == []
+  expect find(Sound { rate: 8000, samples: [] }).attacks == []
 }
 
 test "a ring that's cut off isn't an attack" {
   var recorded = Studio {}.record([Hit { time: 100ms, touch: :bass }])
   recorded.samples.truncate(3000 + 7 * each(0..12))
-  expect find(recorded).size == 1
+  expect find(recorded).attacks.size == 1
 }
 
 test "a long stretch of hiss holds no attacks" {
   expect_found(Studio { hiss: 0.01, rate: 24_000 }, [Hit { time: 40s, touch: :slap }])
+}
+
+test "a room's echoes aren't attacks, and don't move any" {
+  seed = u64(each(0..6))
+  hits = drum.free_phrase(seed, 16)
+  expect_found_in(drum.with_echoes(Studio { seed }.record(hits), each(0.08, 0.25)), hits)
+}
+
+test "a stroke that's as faint as an echo is still found, even in strict time" {
+  hits = List.filled_by(10, i => {
+    Hit { time: 100ms + 170ms * i, touch: :slap, force: if i % 2 == 0 { 1.0 } else { 0.08 } }
+  })
+
+  expect_found_in(drum.with_echoes(Studio {}.record(hits), each(0.0, 0.08)), hits)
+}
+
+test "a stroke that lands just behind an echo keeps its own time" {
+  slaps = List.filled_by(4, i => Hit { time: 100ms + 400ms * i, touch: :slap })
+  hits = slaps + [Hit { time: 1367ms + each(0ms, 4ms, 9ms), touch: :bass, force: 0.6 }]
+  expect_found_in(drum.with_echoes(Studio {}.record(hits), 0.15), hits)
 }

@@ -6,11 +6,11 @@ const predictor_order = 16
 const history_length = 15ms
 
 // Returns a filter that cancels whatever is ringing in `history`, by Burg's method.
-fn canceling_filter(history: [F64]) -> List<F64> {
-  require history.size > predictor_order
+pub fn canceling_filter(history: [F64], max_order: Int = predictor_order) -> List<F64> {
+  require history.size > max_order
 
   var filter: List<F64> = [1.0], forward = copy history, backward = copy history
-  for order in 1..=predictor_order {
+  for order in 1..=max_order {
     (ahead, behind) = (forward[1..], backward[..backward.size - 1])
     energy = math.dot(ahead, ahead) + math.dot(behind, behind)
     if energy == 0.0 { break }
@@ -26,10 +26,8 @@ fn canceling_filter(history: [F64]) -> List<F64> {
   filter
 }
 
-// Returns the part of each sample in start..end that the sound before `start` doesn't predict.
-fn surprises(sound: Sound, start: Int, end: Int) -> List<F64> {
-  length = sound.samples_in(history_length)
-  filter = canceling_filter(List.filled_by(length, i => sound.sample(start - length + i)))
+// Returns the part of each sample in start..end that gets through a canceling filter.
+pub fn surprises(sound: Sound, filter: [F64], start: Int, end: Int) -> List<F64> {
   List.filled_by(end - start, i => {
     var surprise = 0.0
     for lag, weight in filter { surprise += weight * sound.sample(start + i - lag) }
@@ -61,7 +59,8 @@ fn likeliest_split(signal: [F64]) -> Int? {
 pub fn find(sound: Sound, start: Int, end: Int) -> Int? {
   require start < end
 
-  likeliest_split(surprises(sound, start, end)).map(split => start + split)
+  filter = canceling_filter(sound.excerpt(start - sound.samples_in(history_length), start))
+  likeliest_split(surprises(sound, filter, start, end)).map(split => start + split)
 }
 
 test "a faint new tone is placed exactly, under a loud one" {

@@ -64,6 +64,18 @@ pub fn Studio.record(self, hits: [Hit]) -> Sound {
   recorded
 }
 
+// Returns the sound as it's heard among four walls. The first echo comes back after 23 ms, at this
+// fraction of the amplitude.
+pub fn with_echoes(dry: Sound, gain: F64) -> Sound {
+  var heard = copy dry
+  for (delay, share) in [(23ms, 1.0), (41ms, -0.7), (67ms, 0.5), (131ms, 0.25)] {
+    lag = dry.samples_in(delay)
+    for i, edit sample in heard.samples { sample += F32(gain * share * dry.sample(i - lag)) }
+  }
+
+  heard
+}
+
 // Returns a fast phrase that follows no grid, in which every stroke lands on another's ring.
 pub fn free_phrase(seed: u64, count: Int) -> List<Hit> {
   var rng = random.new(seed), hits = List<Hit>(), time = 0s

@@ -60,9 +60,9 @@ fn flaw_of(analyzer: Analyzer, all_attacks: [Int], attack: Int, peak_power: F64)
 }
 
 // Returns the attacks that aren't just the room's echo of the one before, each with its shape.
-fn strokes_in(analyzer: Analyzer) -> List<(Int, Shape)> {
+fn strokes_in(analyzer: Analyzer, all_attacks: [Int]) -> List<(Int, Shape)> {
   var strokes = List<(Int, Shape)>()
-  for attack in attacks.find(analyzer.sound) {
+  for attack in all_attacks {
     measured = shape.measure(analyzer, attack)
     is_echo = strokes.last() is some((earlier_attack, earlier))
       and attack - earlier_attack < analyzer.sound.samples_in(shape.length)
@@ -84,8 +84,9 @@ fn flag_faint(edit examples: [Example]) {
 }
 
 fn examples_in(source: Take) -> List<Example> {
-  analyzer = shape.analyzer_for(source.sound, spectrum.band_count(source.sound.rate))
-  strokes = strokes_in(analyzer)
+  found = attacks.find(source.sound)
+  analyzer = shape.analyzer_for(found.dry else source.sound, spectrum.band_count(source.sound.rate))
+  strokes = strokes_in(analyzer, found.attacks)
   all_attacks = strokes.map(((attack, _)) => attack)
   var examples = strokes.map(((attack, measured)) => {
     flaw = flaw_of(analyzer, all_attacks, attack, measured.peak_power())

@@ -64,3 +64,8 @@ test "a quarter of a second of a stroke is enough" {
   recorded.samples.truncate(recorded.samples_in(349ms))
   expect flaws(recorded) == [none]
 }
+
+test "strokes in a room with echoes are clean" {
+  heard = drum.with_echoes(Studio {}.record(drum.isolated(each(Touch.all), 4)), 0.2)
+  expect flaws(heard) == [none, none, none, none]
+}

@@ -53,15 +53,16 @@ fn weigh_all(learned: Kit, recording: Sound, times: [Duration]) -> List<Evidence
 
 pub fn label(learned: Kit, recording: Sound) -> List<Stroke> {
   // There's one stroke for each attack, at the time of the attack's own sample.
-  claim result.size == attacks.find(recording).size
+  claim result.size == attacks.find(recording).attacks.size
   claim every i in 0..result.size {
-    result[i].time == recording.time_of(attacks.find(recording)[i])
+    result[i].time == recording.time_of(attacks.find(recording).attacks[i])
   }
 
   claim every stroke in result { uses_her_names(stroke.verdict, learned) }
 
-  times = attacks.find(recording).map(attack => recording.time_of(attack))
-  evidence = weigh_all(learned, recording, times)
+  found = attacks.find(recording)
+  times = found.attacks.map(attack => recording.time_of(attack))
+  evidence = weigh_all(learned, found.dry else recording, times)
   strongest = largest(evidence.map(one => one.closest().amplitude))
   List.filled_by(times.size, i => Stroke {
     time: times[i],

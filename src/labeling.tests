@@ -7,7 +7,10 @@ fn is_masked(hit: Hit, earlier: [Hit]) -> Bool {
 }
 
 fn expect_labeled(learned: Kit, studio: Studio, hits: [Hit]) {
-  strokes = label(learned, studio.record(hits))
+  expect_played(label(learned, studio.record(hits)), hits)
+}
+
+fn expect_played(strokes: [Stroke], hits: [Hit]) {
   expect strokes.size == hits.size
   for i, hit in hits {
     expect (strokes[i].time - hit.time).abs() <= 2ms
@@ -25,6 +28,15 @@ test "each stroke of a free phrase gets its own name and time" {
 
 test "the recording needn't have the examples' sample rate" {
   expect_labeled(drum.whole_kit(), Studio { rate: each(11_025, 22_050) }, drum.free_phrase(1, 8))
+}
+
+test "in a room with echoes, each stroke is listed once under its own name" {
+  learned = drum.whole_kit()
+  for seed in 0..3 {
+    hits = drum.free_phrase(u64(seed), 12)
+    heard = drum.with_echoes(Studio { seed: u64(seed) }.record(hits), 0.08)
+    expect_played(label(learned, heard), hits)
+  }
 }
 
 test "both strokes of a flam are named" {

@@ -26,6 +26,10 @@ pub fn Sound.sample(self, at: Int) -> F64 {
   if 0 <= at < @samples.size { F64(@samples[at]) } else { 0.0 }
 }
 
+pub fn Sound.excerpt(self, start: Int, end: Int) -> List<F64> {
+  List.filled_by(end - start, i => @sample(start + i))
+}
+
 // Some recorders add a constant to every sample, which would be measured as a low hum.
 pub fn Sound.remove_offset(edit self) {
   offset = F32(math.sum_of(@samples, sample => F64(sample)) / F64(@samples.size))
