@@ -76,6 +76,19 @@ pub fn with_echoes(dry: Sound, gain: F64) -> Sound {
   heard
 }
 
+// Returns the sound turned up until its highest peak is this many times full scale, and clipped.
+pub fn overloaded(clean: Sound, peak: F32) -> Sound {
+  highest =
+    clean.samples.map(sample => sample.abs()).max_by(level => level) else panic("it's empty")
+  var recorded = copy clean
+  for at, edit sample in recorded.samples {
+    sample = (sample * peak / highest).clamp(-1.0, 1.0)
+    if sample.abs() == 1.0 { recorded.at_full_scale.push(at) }
+  }
+
+  recorded
+}
+
 // Returns a fast phrase that follows no grid, in which every stroke lands on another's ring.
 pub fn free_phrase(seed: u64, count: Int) -> List<Hit> {
   var rng = random.new(seed), hits = List<Hit>(), time = 0s
@@ -86,6 +99,13 @@ pub fn free_phrase(seed: u64, count: Int) -> List<Hit> {
   }
 
   hits
+}
+
+// Hand strokes ring long enough to swell past full scale again and again.
+pub fn loud_hands(seed: u64) -> List<Hit> {
+  free_phrase(seed, 12).map(hit => {
+    Hit { time: hit.time, touch: if hit.force < 0.7 { :bass } else { :tone } }
+  })
 }
 
 // Returns strokes of one kind, each softer than the last, with room to ring.

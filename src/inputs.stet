@@ -1,5 +1,6 @@
 // Reads the teacher's files.
 import io
+import ./clipping
 import ./examples { ExampleSet, Take }
 import ./marks { Repetition }
 import ./sound { Sound }
@@ -12,6 +13,7 @@ pub fn read_sound(path: Path) -> Sound {
     fail BadInput { message: "{path.text()}: {problem.message}" }
   }
 
+  clipping.repair(edit decoded)
   decoded.remove_offset()
   decoded
 }

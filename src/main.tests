@@ -1,11 +1,14 @@
 // These tests run the real main on a simulated machine.
 import server/scenarios { CommandResult, read_file, read_file_bytes, run_command, write_file }
 import ./drum { Hit, Studio, isolated }
+import ./sound { Sound }
 
-fn wav_file(hits: [Hit], studio: Studio = Studio {}) -> List<u8> {
-  samples = studio.record(hits).samples
+fn wav_file(hits: [Hit], studio: Studio = Studio {}) -> List<u8> { encoded(studio.record(hits)) }
+
+fn encoded(recorded: Sound) -> List<u8> {
+  samples = recorded.samples
   var file = concat(["RIFF", u32(36 + 4 * samples.size).le_bytes(), "WAVEfmt "])
-  for field in [16, 0x0001_0003, studio.rate, 4 * studio.rate, 0x0020_0004] {
+  for field in [16, 0x0001_0003, recorded.rate, 4 * recorded.rate, 0x0020_0004] {
     file.put_le32(u32(field))
   }
 
@@ -107,6 +110,14 @@ test "a recording's strokes are listed with their times and strengths" with scen
 
         """,
     }
+  })
+}
+
+test "a clipped recording lists just what was played" with scenarios {
+  hits = drum.loud_hands(0)
+  with_examples(() => {
+    write_file("phrase.wav", encoded(drum.overloaded(Studio { seed: 0 }.record(hits), 3.0)))
+    expect run_command("kit phrase.wav").stdout.contains("Strokes: 12,")
   })
 }
 
