@@ -21,6 +21,7 @@ pub table Flaw  | message: Str {
   noisy         | "there's too much noise or ringing just before it"
   cut_off       | "the file ends while it's still ringing"
   faint         | "it's far fainter than another example in its file"
+  copied        | "it's a copy of another example"
   unlike_others | "it doesn't sound like the other examples"
 }
 
@@ -97,8 +98,37 @@ fn examples_in(source: Take) -> List<Example> {
   examples
 }
 
+// No stroke is among the clean examples twice.
+pub spec fn has_no_copies(examples: [Example]) -> Bool {
+  every later in 0..examples.size {
+    every earlier in 0..later {
+      if examples[earlier].flaw is none and examples[later].flaw is none {
+        examples[later].shape != examples[earlier].shape
+      }
+    }
+  }
+}
+
+// One stroke says nothing of how her strokes vary, however many files it's saved in.
+fn flag_copies(edit examples: [Example]) {
+  claim has_no_copies(examples)
+
+  for later in 0..examples.size {
+    invariant has_no_copies(examples[..later])
+
+    if examples[later].flaw is not none { continue }
+    is_copy = examples[..later].any(earlier => {
+      earlier.flaw is none and examples[later].shape.is_copy_of(earlier.shape)
+    })
+
+    if is_copy { examples[later].flaw = :copied }
+  }
+}
+
 // A cough, or a stroke in the wrong folder, would otherwise be learned as part of the type.
 fn flag_strays(edit examples: [Example]) {
+  claim if has_no_copies(old examples) { has_no_copies(examples) }
+
   clean = clean_shapes(examples)
   typical = clean.max_by(one => math.sum_of(clean, other => one.likeness(other))) else return
   for edit example in examples {
@@ -110,8 +140,10 @@ fn flag_strays(edit examples: [Example]) {
 
 pub fn review(name: Str, takes: [Take]) -> ExampleSet {
   claim result.name == name
+  claim has_no_copies(result.examples)
 
   var examples = takes.flat_map(source => examples_in(source))
+  flag_copies(edit examples)
   flag_strays(edit examples)
   ExampleSet { name, examples }
 }

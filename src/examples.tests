@@ -69,3 +69,45 @@ test "strokes in a room with echoes are clean" {
   heard = drum.with_echoes(Studio {}.record(drum.isolated(each(Touch.all), 4)), 0.2)
   expect flaws(heard) == [none, none, none, none]
 }
+
+fn flaws_across(sounds: [Sound]) -> List<Flaw?> {
+  takes = sounds.map(recorded => Take { file: "a.wav", sound: recorded })
+  review("gin", takes).examples.map(example => example.flaw)
+}
+
+type Edit = saved_again | quieter | trimmed | fewer_bits
+
+fn Edit.applied_to(self, original: Sound) -> Sound {
+  samples: List<F32> = match self {
+    :saved_again => original.samples
+    :quieter => original.samples.map(sample => 0.3 * sample)
+    :trimmed => original.samples[777..7000]
+    :fewer_bits => original.samples.map(sample => (32_768.0 * sample).round() / 32_768.0)
+  }
+
+  Sound { rate: original.rate, samples }
+}
+
+test "a stroke counts once, however its copies were edited" {
+  original = Studio {}.record(drum.isolated(each(Touch.all), 1))
+  edited = each(Edit.all).applied_to(original)
+  expect flaws_across([original, edited, edited]) == [none, :copied, :copied]
+}
+
+test "a stroke that's pasted three times into one file counts once" {
+  one = Studio {}.record(drum.isolated(each(Touch.all), 1))
+  expect flaws(Sound { ..one, samples: one.samples + one.samples + one.samples })
+    == [none, :copied, :copied]
+}
+
+test "strokes of equal force aren't taken for copies, even with no noise behind them" {
+  touch = each(Touch.all)
+  hits = List.filled_by(8, i => Hit { time: 100ms + 1s * i, touch })
+  expect flaws(Studio { hiss: each(0.0, 0.0003) }.record(hits)).all(flaw => flaw is none)
+}
+
+test "copies of a stray stroke don't outvote the real examples" {
+  stray = Studio {}.record(drum.isolated(:stick, 1))
+  expect flaws_across([stray, stray, stray, stray, Studio {}.record(drum.isolated(:bass, 3))])
+    == [:unlike_others, :copied, :copied, :copied, none, none, none]
+}

@@ -42,6 +42,10 @@ pub data ExampleFolder { sets: List<ExampleSet> = [], skipped: List<Text> = [] }
 
 // Each folder inside `folder` is a stroke type, and its name is the stroke's.
 pub fn read_examples(folder: Path) -> ExampleFolder {
+  claim if succeeds {
+    every set in result.sets { examples.has_no_copies(set.examples) }
+  }
+
   var found = ExampleFolder {}
   for name in visible_names(folder) {
     if io.stat("{folder}/{name}")?.kind != :folder {

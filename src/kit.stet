@@ -21,6 +21,9 @@ spec fn has_enough(set: ExampleSet) -> Bool {
 }
 
 pub fn learn(sets: [ExampleSet]) -> Kit {
+  // A stroke that she saved twice isn't counted as two.
+  proved require every set in sets { examples.has_no_copies(set.examples) }
+
   // It's refused exactly when there's no type, or a type has too few clean examples.
   claim succeeds == (sets.size > 0 and every set in sets { has_enough(set) })
 

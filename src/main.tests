@@ -71,6 +71,25 @@ test "a type with too few clean examples is refused before any labeling" with sc
   })
 }
 
+test "one stroke that's copied into three files is refused" with scenarios {
+  with_examples(() => {
+    for file in ["a", "b", "c"] {
+      write_file("kit/pax/{file}.wav", wav_file(isolated(:slap, 1)))
+    }
+
+    expect run_command("kit") == CommandResult {
+      exit_code: 1,
+      stdout: examples_report + """
+              3      1  pax
+          Set aside pax/b.wav at 0.100 s: it's a copy of another example.
+          Set aside pax/c.wav at 0.100 s: it's a copy of another example.
+
+        """,
+      stderr: "sabar: too few clean examples of pax: each type needs 3\n",
+    }
+  })
+}
+
 test "a name that a terminal would act on is refused, not altered" with scenarios {
   with_examples(() => {
     write_file("kit/a\u{1b}b/a.wav", "")

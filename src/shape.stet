@@ -21,6 +21,10 @@ const frame_count = (last_age - first_age) / frame_step + 1
 // Examples are compared by their heads, which are this long.
 const head_length = 80ms
 
+// In a copy, at least this share of a head's cells have the same power, to within a tenth.
+const min_copied_share = 0.7
+const same_power = 0.9
+
 pub type Shape { frames: List<Spectrum> } where frames.size == frame_count
 
 // Returns an analyzer whose spectra can be compared with a shape's.
@@ -65,6 +69,21 @@ pub fn Shape.likeness(self, other: Shape) -> F64 {
   ours = nmf.normalized(@head(bands).map(power => power.sqrt()))
   theirs = nmf.normalized(other.head(bands).map(power => power.sqrt()))
   math.sum_of_pairs(ours, theirs, (a, b) => min(a, b))
+}
+
+// Returns whether two heads are one recording of one stroke, at any volume. No two strokes share
+// the fine detail of their cracks, or of the noise behind them.
+pub fn Shape.is_copy_of(self, other: Shape) -> Bool {
+  claim if self == other { result }
+
+  if self == other { return true }
+  bands = min(@bands(), other.bands())
+  (ours, theirs) = (nmf.normalized(@head(bands)), nmf.normalized(other.head(bands)))
+  agreeing = math.sum_of_pairs(ours, theirs, (a, b) => {
+    if min(a, b) > same_power * max(a, b) { 1.0 } else { 0.0 }
+  })
+
+  agreeing > min_copied_share * F64(ours.size)
 }
 
 // Returns the shape that best explains all of these, in the bands that they have in common.
