@@ -40,6 +40,10 @@ pub proof fn no_stroke_is_lost_at_a_mark(time: Duration, first: Repetition, seco
 }
 
 pub fn played_in(strokes: [Stroke], index: Int, repetition: Repetition) -> List<Played> {
+  claim every stroke: Stroke {
+    result.count(one => one.stroke == stroke) == times_played(stroke, strokes, repetition)
+  }
+
   inside = strokes.filter(stroke => belongs_to(stroke.time, repetition))
   inside.map(stroke => Played { stroke, index, repetition })
 }
@@ -97,10 +101,95 @@ fn Place.agreement(self, stroke: Stroke) -> F64 {
   F64(@name_counts.get(name) else 0) / F64(@strokes.size)
 }
 
+// Returns how many times a stroke is counted, in all of these places.
+pub spec fn times_counted(stroke: Stroke, places: [Place]) -> Int {
+  places.sum(place => place.strokes.count(played => played.stroke == stroke))
+}
+
+// Returns how many times a stroke was played within a repetition. The 60 ms is from NOTES.md.
+pub spec fn times_played(stroke: Stroke, strokes: [Stroke], repetition: Repetition) -> Int {
+  strokes.count(
+    one => one == stroke and repetition.start - 60ms <= one.time < repetition.end - 60ms
+  )
+}
+
+// With marks that are in order, a stroke is counted as often as it's listed if any repetition holds
+// it, and otherwise never.
+pub proof fn each_stroke_is_counted_once(
+  stroke: Stroke,
+  strokes: [Stroke],
+  repetitions: [Repetition],
+) {
+  require marks.are_in_order(repetitions)
+  claim repetitions.sum(one => times_played(stroke, strokes, one))
+    == if repetitions.any(one => belongs_to(stroke.time, one)) {
+      strokes.count(one => one == stroke)
+    } else {
+      0
+    }
+
+  if repetitions.size > 0 {
+    each_stroke_is_counted_once(stroke, strokes, repetitions[..repetitions.size - 1])
+  }
+}
+
+// No place has two strokes from one repetition, or any from the repetition at `end` or later.
+spec fn has_one_from_each(place: Place, end: Int) -> Bool {
+  every later in 0..place.strokes.size {
+    place.strokes[later].index < end
+      and every earlier in 0..later { place.strokes[earlier].index < place.strokes[later].index }
+  }
+}
+
+// Adds each stroke to the place that it's paired with, or else to a new one.
+fn add_all(edit places: List<Place>, played: [Played], paired: [Int?], index: Int) {
+  require paired.size == played.size
+  proved require alignment.is_one_to_one(paired, places.size)
+  proved require every one in played { one.index == index }
+  proved require every place in places { has_one_from_each(place, index) }
+  claim every place in places { has_one_from_each(place, index + 1) }
+  claim every stroke: Stroke {
+    times_counted(stroke, places)
+      == times_counted(stroke, old places) + played.count(one => one.stroke == stroke)
+  }
+
+  for item, target in paired {
+    invariant places.size >= old places.size
+    invariant every place in places { has_one_from_each(place, index + 1) }
+    invariant every later in item..paired.size {
+      if paired[later] is some(at) { has_one_from_each(places[at], index) }
+    }
+
+    invariant every stroke: Stroke {
+      times_counted(stroke, places)
+        == times_counted(stroke, old places) + played[..item].count(one => one.stroke == stroke)
+    }
+
+    if target is none { places.push(Place {}) }
+    places[target else (places.size - 1)].add(played[item])
+  }
+
+  places.sort_by(place => place.position())
+}
+
 // Returns the places in order. The strokes have to be in order too.
 pub fn find_places(strokes: [Stroke], repetitions: [Repetition]) -> List<Place> {
+  // Each stroke of a repetition is counted once, unchanged, and nothing else is.
+  claim every stroke: Stroke {
+    times_counted(stroke, result) == repetitions.sum(one => times_played(stroke, strokes, one))
+  }
+
+  // A place has at most one stroke from each repetition.
+  claim every place in result { has_one_from_each(place, repetitions.size) }
+
   var places = List<Place>()
   for index, repetition in repetitions {
+    invariant every place in places { has_one_from_each(place, index) }
+    invariant every stroke: Stroke {
+      times_counted(stroke, places)
+        == repetitions[..index].sum(one => times_played(stroke, strokes, one))
+    }
+
     played = played_in(strokes, index, repetition)
     paired = alignment.pair(
       played.map(one => one.position()),
@@ -109,12 +198,7 @@ pub fn find_places(strokes: [Stroke], repetitions: [Repetition]) -> List<Place> 
       (item, target) => places[target].agreement(played[item].stroke),
     )
 
-    for item, target in paired {
-      if target is none { places.push(Place {}) }
-      places[target else (places.size - 1)].add(played[item])
-    }
-
-    places.sort_by(place => place.position())
+    add_all(edit places, played, paired, index)
   }
 
   places
