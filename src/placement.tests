@@ -55,3 +55,39 @@ test "every marked stroke is in one place, unchanged" (times: List<u16>) {
     expect Set.of(place.strokes.map(one => one.index)).size == place.strokes.size
   }
 }
+
+// The pause before a repetition, and its length, in steps of 20 ms. Strokes come on steps of 10 ms,
+// so that many fall right on a boundary.
+type Span { pause: Steps, length: Steps }
+type Steps = Int where 0 <= it <= 20
+
+test "with any marks and pauses, each stroke is in its own repetition once" (
+  spans: List<Span>,
+  times: List<u8>,
+) {
+  var repetitions = List<Repetition>(), end = 0s
+  for span in spans {
+    start = end + 20ms * span.pause
+    end = start + 20ms * (span.length + 1)
+    repetitions.push(Repetition { start, end })
+  }
+
+  strokes = Set.of(times).keys().sorted().map(time => stroke(10 * Int(time), "{time % 3}"))
+  places = find_places(strokes, repetitions)
+  for one in strokes {
+    found = places.flat_map(place => place.strokes.filter(played => played.stroke == one))
+    holder = repetitions.find_where(span => span.start <= one.time + 60ms < span.end)
+    expect found.map(played => (played.index, played.repetition))
+      == if holder is some(index) { [(index, repetitions[index])] } else { [] }
+  }
+
+  for i in 1..places.size { expect places[i - 1].position() <= places[i].position() }
+}
+
+test "strokes in a pause aren't summarized, and the pause doesn't shift what follows" {
+  repetitions = [Repetition { start: 1s, end: 2s }, Repetition { start: 5s, end: 6s }]
+  strokes = [1000, 1500, 1939, 1940, 3000, 4939, 4940, 5500].map(ms => stroke(ms))
+  expect find_places(strokes, repetitions)
+      .map(place => place.strokes.map(one => one.stroke.time.ms()))
+    == [[1000, 4940], [1500, 5500], [1939]]
+}

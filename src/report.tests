@@ -1,0 +1,104 @@
+// These tests compare the printed figures with ones that are worked out from what was played.
+type Jitter = Int where -15 <= it <= 15
+type Heard = gin | tan | unsure | unmatched
+
+type Played { late_ms: Jitter, strength: verdict.Percent, heard: Heard }
+
+// One repetition of a phrase that has three places, any of which she may leave out.
+type Pass { pause_ms: u8, slower: u8, strokes: [Played?; 3] }
+
+table verdict_for(heard: Heard) -> Verdict {
+  :gin       => :named("gin")
+  :tan       => :named("tan")
+  :unsure    => :uncertain(["gin", "tan"])
+  :unmatched => :unmatched
+}
+
+fn Pass.length_ms(self) -> Int { 1000 + 4 * Int(@slower) }
+
+fn Pass.after_mark_ms(self, place: Int, played: Played) -> Int {
+  @length_ms() * place / 4 + played.late_ms
+}
+
+fn perform(passes: [Pass]) -> (List<Stroke>, List<Repetition>) {
+  var strokes = List<Stroke>(), repetitions = List<Repetition>(), end = 1s
+  for pass in passes {
+    start = end + 1ms * Int(pass.pause_ms)
+    end = start + 1ms * pass.length_ms()
+    repetitions.push(Repetition { start, end })
+    for place, slot in pass.strokes {
+      played = slot else continue
+      time = start + 1ms * pass.after_mark_ms(place, played)
+      strokes.push(Stroke { time, verdict: verdict_for(played.heard), strength: played.strength })
+    }
+  }
+
+  (strokes, repetitions)
+}
+
+fn rows_of(printed: Str) -> List<List<Text>> {
+  printed.lines()[2..].map(line => line.words().map(word => "{word}"))
+}
+
+fn mean(numbers: [F64]) -> F64 {
+  var total = 0.0
+  for number in numbers { total += number }
+  total / F64(numbers.size)
+}
+
+fn expect_rounded(printed: Str, exact: F64, unit: F64) {
+  expect printed.to_float() is some(number) and (number - exact).abs() <= unit / 2.0 + 1e-9
+}
+
+fn expect_place(row: [Text], place: Int, played: [(Pass, Played)], repetition_count: Int) {
+  offsets = played.map(((pass, one)) => F64(pass.after_mark_ms(place, one)))
+  lengths = played.map(((pass, _)) => F64(pass.length_ms()))
+  usual = mean(List.filled_by(played.size, i => offsets[i] / lengths[i]))
+  expect_rounded(row[0], 100.0 * usual, 0.1)
+  expect_rounded(row[1], mean(offsets), 1.0)
+  if played.size == 1 {
+    expect row[2] == "-"
+  } else {
+    squares = List.filled_by(played.size, i => (offsets[i] - usual * lengths[i]).powi(2))
+    expect_rounded(row[2], (mean(squares) * F64(played.size) / F64(played.size - 1)).sqrt(), 1.0)
+  }
+
+  expect_rounded(row[3], mean(played.map(((_, one)) => F64(one.strength))), 1.0)
+  expect row[4] == "{played.size}/{repetition_count}"
+
+  var counts = Map<Text, Int>()
+  for (_, one) in played {
+    counts.increment(if one.heard is :gin | :tan { one.heard.name } else { "(uncertain)" })
+  }
+
+  expect row[5..].join(" ").split_text(", ").map(part => "{part}").sorted()
+    == counts.map((name, count) => "{name} ×{count}").sorted()
+}
+
+test "each place's figures are those of the strokes that she played there" (passes: List<Pass>) {
+  (strokes, repetitions) = perform(passes)
+  rows = rows_of(of_places(placement.find_places(strokes, repetitions), repetitions.size))
+  var row = 0
+  for place in 0..3 {
+    played = passes.filter_map(pass => pass.strokes[place].map(one => (pass, one)))
+    if played.is_empty() { continue }
+    expect_place(rows[row], place, played, passes.size)
+    row += 1
+  }
+
+  expect rows.size == row
+}
+
+test "each repetition shows its own count, and a count-in is outside them" (passes: List<Pass>) {
+  (strokes, repetitions) = perform(passes)
+  count_in = Stroke { time: 0s, verdict: :unmatched, strength: 1 }
+  printed = of_repetitions([count_in] + strokes, repetitions)
+  expect printed.starts_with("Repetitions: {passes.size}, with 1 stroke outside them\n")
+  expect rows_of(printed).map(row => row[3])
+    == passes.map(pass => "{pass.strokes.count(slot => slot is not none)}")
+}
+
+test "a stroke's time is printed to the nearest millisecond" (micros: u32) {
+  printed = of_strokes([Stroke { time: 1us * Int(micros), verdict: :unmatched, strength: 1 }])
+  expect_rounded(rows_of(printed)[0][0], F64(micros) / 1e6, 0.001)
+}
