@@ -24,9 +24,10 @@ pub fn read_marks(path: Path, recording_length: Duration) -> List<Repetition> {
   }
 }
 
-// Returns false if the name holds a control character, or bytes that aren't UTF-8. The invisible
-// direction marks that come with Arabic script are harmless.
+// Returns false if the name holds a control character, bytes that aren't UTF-8, or a character that
+// SVG forbids. The invisible direction marks that come with Arabic script are harmless.
 fn can_be_shown(name: Str) -> Bool {
+  if name.chars.any(c => c is '\u{fffe}' | '\u{ffff}') { return false }
   name.chars.all(c => not c.is_unsafe_to_print() or c is '\u{200e}' | '\u{200f}' | '\u{61c}')
 }
 

@@ -60,17 +60,21 @@ fn run(options: Options) {
   }
 }
 
-fn complain(exit_code: u8, message: Str) -> u8 {
-  io.report(exit_code, "sabar: {system.unquoted_line(message)}")
+fn complain(message: Str) -> u8 { io.report(2, "sabar: {system.unquoted_line(message)}") }
+
+// A log line would escape the direction marks in her names, which were checked as they were read.
+fn refuse(refusal: kit.Refusal) -> u8 {
+  _ = Stderr.write("sabar: {report.of_refusal(refusal)}\n")
+  1
 }
 
 fn main() -> u8 {
   options = cli.read<Options>("sabar") catch e { return cli.report(e) }
   run(options) catch failure {
     return match failure {
-      kit.Refusal(refusal) => complain(1, report.of_refusal(refusal))
-      inputs.BadInput(input) => complain(2, input.message)
-      io.Error(e) => complain(2, "{e.unquoted()}")
+      kit.Refusal(refusal) => refuse(refusal)
+      inputs.BadInput(input) => complain(input.message)
+      io.Error(e) => complain("{e.unquoted()}")
     }
   }
 

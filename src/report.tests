@@ -102,3 +102,15 @@ test "a stroke's time is printed to the nearest millisecond" (micros: u32) {
   printed = of_strokes([Stroke { time: 1us * Int(micros), verdict: :unmatched, strength: 1 }])
   expect_rounded(rows_of(printed)[0][0], F64(micros) / 1e6, 0.001)
 }
+
+test "any name is printed unchanged, in the list and at its place" (name: Text, other: Text) {
+  strokes = [
+    Stroke { time: 0s, verdict: :named(name), strength: 1 },
+    Stroke { time: 1s, verdict: :uncertain([name, other]), strength: 1 },
+  ]
+
+  expect of_strokes(strokes)
+    .ends_with("0.000         1  {name}\n     1.000         1  {name} / {other} (uncertain)\n")
+  places = placement.find_places(strokes, [Repetition { start: 0s, end: 1s }])
+  expect of_places(places, 1).ends_with("1/1  {name} ×1\n")
+}
