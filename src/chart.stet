@@ -5,6 +5,7 @@ import ./labeling { Stroke }
 import ./marks { Repetition }
 import ./placement { Place }
 import ./report
+import ./verdict { Verdict }
 
 const margin = 24.0
 const heading_height = 72.0
@@ -19,14 +20,14 @@ const unmarked_staff_length = 4s
 const colors: List<Text> = ["#0072b2", "#d55e00", "#009e73", "#cc79a7", "#e69f00", "#56b4e9"]
 
 // A stroke on a staff, or a place's average. `position` and `spread` are fractions of the staff.
-type Dot { position: F64, names: List<Text>, strength: F64, tooltip: Text, spread: F64 = 0.0 }
+type Dot { position: F64, verdict: Verdict, strength: F64, tooltip: Text, spread: F64 = 0.0 }
 
 type Staff { title: Text, start: Duration, length: Duration, dots: List<Dot> }
 
 fn stroke_dot(stroke: Stroke, start: Duration, length: Duration) -> Dot {
   Dot {
     position: (stroke.time - start).float_seconds() / length.float_seconds(),
-    names: stroke.verdict.names(),
+    verdict: stroke.verdict,
     strength: F64(stroke.strength),
     tooltip: "{report.describe(stroke.verdict)} at {report.seconds(stroke.time)} s",
   }
@@ -45,12 +46,17 @@ fn unmarked_staffs(strokes: [Stroke]) -> List<Staff> {
 }
 
 // Returns the name that most of a place's strokes were given, or else all that they might have.
-fn usual_names(place: Place) -> List<Text> {
-  for name, count in place.name_counts {
-    if 2 * count > place.strokes.size { return [name] }
+fn usual_verdict(place: Place) -> Verdict {
+  // A place is drawn under one name only if most of its strokes were given that name outright.
+  claim if result is :named(name) {
+    2 * place.strokes.count(played => played.stroke.verdict == :named(name)) > place.strokes.size
   }
 
-  Set.of(place.strokes.flat_map(played => played.stroke.verdict.names())).keys()
+  for name, count in place.name_counts {
+    if 2 * count > place.strokes.size { return :named(name) }
+  }
+
+  :uncertain(Set.of(place.strokes.flat_map(played => played.stroke.verdict.names())).keys())
 }
 
 // Shows the places that she played in at least half of the repetitions.
@@ -58,7 +64,7 @@ fn average_staff(places: [Place], repetitions: [Repetition]) -> Staff {
   length = repetitions.sum(repetition => repetition.length()) / repetitions.size
   dots = places.filter(place => 2 * place.strokes.size >= repetitions.size).map(place => Dot {
     position: place.position(),
-    names: usual_names(place),
+    verdict: usual_verdict(place),
     strength: place.strength(),
     tooltip: "played in {place.strokes.size} of {repetitions.size}",
     spread: (place.spread() else 0.0) / length.float_seconds(),
@@ -99,9 +105,10 @@ fn line_y(line: Int) -> F64 { line_gap * F64(line + 1) }
 fn Layout.draw_dot(self, dot: Dot) -> Html {
   x = @x(dot.position)
   radius = (2.0 + 0.7 * dot.strength.sqrt()).round_to(1)
-  is_certain = dot.names.size == 1
+  names = dot.verdict.names()
+  is_certain = dot.verdict is :named(_)
   var shapes = List<Html>()
-  for name in dot.names {
+  for name in names {
     line = @names.find(name) else panic("every stroke's name is in the kit")
     (y, color) = (line_y(line), colors[line % colors.size])
     fill: Str = if is_certain { color } else { "white" }
@@ -118,7 +125,7 @@ fn Layout.draw_dot(self, dot: Dot) -> Html {
     }
   }
 
-  if dot.names.is_empty() {
+  if names.is_empty() {
     shapes.push("<text x='{x}' y='13' text-anchor='middle'>?</text>")
   }
 

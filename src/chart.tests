@@ -40,5 +40,13 @@ test "repetitions with no strokes are drawn empty" {
 test "a place is uncertain on average unless most of its strokes agree" {
   repetitions = [Repetition { start: 1s, end: 2s }, Repetition { start: 2s, end: 3s }]
   strokes = [gin_at(1s), Stroke { ..gin_at(2s), verdict: :uncertain(two_names) }]
-  expect usual_names(placement.find_places(strokes, repetitions)[0]) == two_names
+  expect usual_verdict(placement.find_places(strokes, repetitions)[0]) == :uncertain(two_names)
+}
+
+test "a place isn't drawn as certain when its one name is in the minority" {
+  repetitions = List.filled_by(3, i => Repetition { start: 1s * i, end: 1s * (i + 1) })
+  unmatched = [1s, 2s].map(time => Stroke { ..gin_at(time), verdict: :unmatched })
+  svg = drawing([gin_at(0s)] + unmatched, repetitions)
+  average = svg.cut_text("Repetition 1").0
+  expect average.count("fill='white' stroke") == 1 and average.count(">?<") == 1
 }
