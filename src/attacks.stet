@@ -85,9 +85,19 @@ fn is_peak(rises: [Rise], at: Int) -> Bool {
 
 // Returns the frames in which an attack first shows.
 fn attack_frames(frames: [Spectrum], noise: [Spectrum]) -> List<Int> {
+  claim every i in 0..result.size {
+    result[i] >= 0 and every earlier in 0..i { result[earlier] + merged_frames < result[i] }
+  }
+
   rises = parallel.filled_by(frames.size, at => rise_at(frames, at, noise[at / block_frames]))
   var peaks = List<(Int, F64)>()
   for at in 0..rises.size {
+    invariant every i in 0..peaks.size {
+      0 <= peaks[i].0 < at
+        and is_peak(rises, peaks[i].0)
+        and every earlier in 0..i { peaks[earlier].0 + merged_frames < peaks[i].0 }
+    }
+
     if not is_peak(rises, at) { continue }
     peaks.push((at, math.sum_of(rises[at..].first_items(merged_frames), rise => rise.power)))
   }
@@ -122,14 +132,26 @@ fn opens_with_a_thud(sound: Sound, frames: [Spectrum], peaks: [Int]) -> Bool {
     or (later.get(later.size / 2) is some(usual) and opening >= power_ratio(-9.0) * usual)
 }
 
+// Each attack is a sample of the sound, and comes after the one before.
+pub spec fn are_in_order(attacks: [Int], sound: Sound) -> Bool {
+  every i in 0..attacks.size {
+    0 <= attacks[i] < sound.samples.size and (i == 0 or attacks[i - 1] < attacks[i])
+  }
+}
+
 fn scan(sound: Sound) -> List<Int> {
+  claim are_in_order(result, sound)
+
   analyzer = Analyzer(sound, window_length, spectrum.band_count(sound.rate))
   step = sound.samples_in(frame_step)
   frames = parallel.filled_by(sound.samples.size / step, at => analyzer.spectrum_at(at * step))
   noise = noise_levels(frames)
   peaks = attack_frames(frames, noise)
   var found = List<Int>()
-  for at in peaks {
+  for i, at in peaks {
+    invariant are_in_order(found, sound)
+    invariant every sample in found { i > 0 and sample < (peaks[i - 1] + 3) * step }
+
     // Whatever a sound opens with rises out of nothing, even if it's only noise or a ring.
     if at < nearest_lookback
         and not (opens_with_a_crack(frames, noise[0]) or opens_with_a_thud(sound, frames, peaks)) {
@@ -139,7 +161,7 @@ fn scan(sound: Sound) -> List<Int> {
     // The window spills over the end here, where a ring that's cut off sounds like a click.
     if at >= frames.size - edge_frames { continue }
     if change_point.find(sound, (at - 4) * step, (at + 3) * step) is some(sample) {
-      found.push(sample)
+      found.push(max(sample, 0))  // The search reaches back into the silence before the sound.
     }
   }
 
@@ -151,6 +173,8 @@ fn scan(sound: Sound) -> List<Int> {
 pub data Found { attacks: List<Int>, dry: Sound? = none }
 
 pub fn find(sound: Sound) -> Found {
+  claim are_in_order(result.attacks, sound)
+
   heard = scan(sound)
   room = echoes.measure(sound, heard)
   if room.is_empty() { return Found { attacks: heard } }

@@ -104,3 +104,26 @@ test "a stroke that lands just behind an echo keeps its own time" {
   hits = slaps + [Hit { time: 1367ms + each(0ms, 4ms, 9ms), touch: :bass, force: 0.6 }]
   expect_found_in(drum.with_echoes(Studio {}.record(hits), 0.15), hits)
 }
+
+// This is far finer than a frame, so it would notice a time that's rounded to one.
+test "a sharp stroke is placed within a quarter of a millisecond, wherever it falls" {
+  rate = each(8000, 22_050, 44_100, 96_000)
+  touch = each(Touch.slap, Touch.stick)
+  hits = List.filled_by(6, i => Hit { time: 50ms + 130_417us * i, touch })
+  attacks = find(Studio { rate }.record(hits)).attacks
+  expect attacks.size == hits.size
+  for i, hit in hits {
+    expect (F64(attacks[i]) / F64(rate)).is_near(hit.time.float_seconds(), 0.000_25)
+  }
+}
+
+test "cutting samples off the start moves every stroke by just that much" {
+  whole = Studio {}.record(drum.free_phrase(3, 8))
+  cut = each(1, 13, 27, 333)
+  attacks = find(whole).attacks
+  moved = find(Sound { ..whole, samples: whole.samples[cut..] }).attacks
+  expect moved.size == attacks.size
+  for i, attack in attacks {
+    expect (moved[i] + cut - attack).abs() <= whole.samples_in(250us)
+  }
+}

@@ -58,6 +58,7 @@ fn likeliest_split(signal: [F64]) -> Int? {
 // Returns the sample in start..end at which something new begins, if anything does.
 pub fn find(sound: Sound, start: Int, end: Int) -> Int? {
   require start < end
+  claim if result is some(sample) { start < sample < end }
 
   filter = canceling_filter(sound.excerpt(start - sound.samples_in(history_length), start))
   likeliest_split(surprises(sound, filter, start, end)).map(split => start + split)

@@ -10,6 +10,7 @@ fn may_replace(path: Path) -> Bool {
 
 pub fn save(path: Path, svg: Str) {
   claim before io.save(saved, _, _) { may_replace(saved) returned true }
+  claim never uses files except [files.read, io.save]
 
   if not may_replace(path) {
     fail BadInput { message: "{path.text()}: it isn't an earlier chart, so it wasn't replaced" }

@@ -55,8 +55,11 @@ pub fn label(learned: Kit, recording: Sound) -> List<Stroke> {
   // There's one stroke for each attack, at the time of the attack's own sample.
   claim result.size == attacks.find(recording).attacks.size
   claim every i in 0..result.size {
-    result[i].time == recording.time_of(attacks.find(recording).attacks[i])
+    sound.is_time_of(result[i].time, attacks.find(recording).attacks[i], recording.rate)
   }
+
+  // No two strokes share a time, and they're in order.
+  claim every i in 1..result.size { result[i - 1].time < result[i].time }
 
   claim every stroke in result { uses_her_names(stroke.verdict, learned) }
 

@@ -7,6 +7,7 @@ import ./chart_file
 import ./inputs
 import ./kit
 import ./labeling
+import ./marks
 import ./placement
 import ./report
 
@@ -22,12 +23,28 @@ data Options {
 
 Options is cli.Cli { examples as "EXAMPLES", recording as "RECORDING" }
 
+// Her files are only ever read. Saving the chart is the one way that any file is changed.
+claim never uses files except [files.read, chart_file.save]
+
 // The chart is for sharing, so its title leaves out her folders.
 fn file_name(path: Str) -> Str { path.cut_last('/').1 else path }
 
 fn run(options: Options) {
   // Labeling never begins unless every type was accepted.
   claim before labeling.label(_, _) { kit.learn returned _ }
+
+  // What's listed, summarized and drawn is the strokes as they were labeled, whatever her marks
+  // say.
+  claim before report.of_strokes(listed) { labeling.label returned listed }
+  claim before report.of_repetitions(counted, _) { labeling.label returned counted }
+  claim before placement.find_places(placed, marked) {
+    labeling.label returned placed and marks.are_in_order(marked)
+  }
+
+  claim before report.of_places(summarized, _) { placement.find_places returned summarized }
+  claim before chart.draw(_, _, drawn, _, averaged) {
+    labeling.label returned drawn and placement.find_places returned averaged
+  }
 
   found = inputs.read_examples(options.examples.path())
   io.write_stdout(report.of_examples(found.sets, found.skipped))

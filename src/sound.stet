@@ -15,7 +15,14 @@ pub fn Sound.samples_in(self, span: Duration) -> Int {
   (span.micros() * @rate + 500_000).floor_div(1_000_000)
 }
 
+// A sample is heard at sample / rate seconds, and `time` is that to the nearest microsecond.
+pub spec fn is_time_of(time: Duration, sample: Int, rate: Int) -> Bool {
+  -rate <= 2 * (time.micros() * rate - sample * 1_000_000) <= rate
+}
+
 pub fn Sound.time_of(self, sample: Int) -> Duration {
+  claim if 0 <= sample <= @samples.size { is_time_of(result, sample, @rate) }
+
   1us * ((sample * 1_000_000 + @rate / 2) / @rate)
 }
 
