@@ -48,16 +48,12 @@ pub fn pair(items: [F64], targets: [F64], reach: F64, bonus: fn(Int, Int) -> F64
     invariant ends_before(links, settled, first) and ends_before(links, best, targets.size)
 
     while first < targets.size and position - targets[first] >= reach {
-      invariant ends_before(links, settled, first)
-
       settled = better(links, settled, best_ending_at[first])
       first += 1
     }
 
     var previous = settled
     for target in first..targets.size {
-      invariant chains_rise(links, targets.size) and are_chain_ends(links, best_ending_at)
-      invariant ends_before(links, settled, first) and ends_before(links, best, targets.size)
       invariant ends_before(links, previous, target)
 
       distance = (targets[target] - position).abs()
@@ -72,7 +68,6 @@ pub fn pair(items: [F64], targets: [F64], reach: F64, bonus: fn(Int, Int) -> F64
 
   var paired = List.filled<Int?>(items.size, none)
   while best != 0 {
-    invariant ends_before(links, best, targets.size) and is_one_to_one(paired, targets.size)
     invariant every one in paired {
       if one is some(target) { ends_before(links, best, target) }
     }

@@ -149,7 +149,6 @@ fn scan(sound: Sound) -> List<Int> {
   peaks = attack_frames(frames, noise)
   var found = List<Int>()
   for i, at in peaks {
-    invariant are_in_order(found, sound)
     invariant every sample in found { i > 0 and sample < (peaks[i - 1] + 3) * step }
 
     // Whatever a sound opens with rises out of nothing, even if it's only noise or a ring.

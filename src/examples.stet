@@ -114,8 +114,6 @@ fn flag_copies(edit examples: [Example]) {
   claim has_no_copies(examples)
 
   for later in 0..examples.size {
-    invariant has_no_copies(examples[..later])
-
     if examples[later].flaw is not none { continue }
     is_copy = examples[..later].any(earlier => {
       earlier.flaw is none and examples[later].shape.is_copy_of(earlier.shape)

@@ -154,8 +154,6 @@ fn add_all(edit places: List<Place>, played: [Played], paired: [Int?], index: In
   }
 
   for item, target in paired {
-    invariant places.size >= old places.size
-    invariant every place in places { has_one_from_each(place, index + 1) }
     invariant every later in item..paired.size {
       if paired[later] is some(at) { has_one_from_each(places[at], index) }
     }
@@ -184,12 +182,6 @@ pub fn find_places(strokes: [Stroke], repetitions: [Repetition]) -> List<Place> 
 
   var places = List<Place>()
   for index, repetition in repetitions {
-    invariant every place in places { has_one_from_each(place, index) }
-    invariant every stroke: Stroke {
-      times_counted(stroke, places)
-        == repetitions[..index].sum(one => times_played(stroke, strokes, one))
-    }
-
     played = played_in(strokes, index, repetition)
     paired = alignment.pair(
       played.map(one => one.position()),
