@@ -6,6 +6,7 @@
 - How close is "about equally"? Here, a second type fits at least 80% as well as the best, or has at least 60% of the largest amplitude when all the types are mixed.
 - How does she mark repetitions? Here, with a text file of times.
 - Does she have one name for a flam? Here, a type is a single attack, so a flam is listed as two strokes and isn't a clean example. A hand and the stick that land together are one stroke, which is uncertain if they're about as strong.
+- Should a stroke in the last 60 ms of a repetition count if a pause follows? Here it doesn't, since it's taken for an early next downbeat, and it's reported as outside the repetitions. So an end mark has to come more than 60 ms after the last stroke.
 
 ## Rules that must always hold
 1. A stroke is listed at the time I played it. Nothing moves it toward a grid or toward my marks.
@@ -18,10 +19,14 @@
 
 ## Other rules
 - Audio is WAV, with integer or floating-point samples, from 8 to 768 kHz. Channels are averaged, and files needn't share a rate. A damaged or truncated file stops the run.
-- An example is set aside if it's clipped, is within 250 ms of another stroke, peaks less than 20 dB above the sound before it, is cut off in its first quarter second while still ringing, is 25 dB fainter than another in its file, or is unlike the type's other examples.
+- An example is set aside if it's clipped, is within 250 ms of another stroke, peaks less than 20 dB above the sound before it, is cut off in its first quarter second while still ringing, is 25 dB fainter than another in its file, is a copy of an earlier clean example of its type, or is unlike the type's other examples.
+- A copy is the same recorded stroke, even if it's been trimmed, turned up or down, or saved with fewer bits. The first one counts.
 - Hidden files and folders among the examples are ignored, so a name can't start with a dot. Other files that aren't `.wav` files in a stroke's folder are reported as skipped.
-- A name that has a control character, or isn't UTF-8, is refused and not altered.
+- A name that has a control character or one that SVG forbids, or isn't UTF-8, is refused and not altered.
 - A sound that's 35 dB below the recording's firm strokes isn't listed.
+- A recording may start on a stroke. Noise or a ring that it starts with isn't one.
+- An echo isn't listed. It's a copy of a stroke's waveform that comes at the same delay, from 12 to 200 ms, after most of a file's sharp strokes, and after at least three. It has at most 35% of the amplitude, and less after 43 ms, down to 7.5%. Anything else is a stroke.
+- A clipped recording is labeled, with its peaks rounded off, so a clipped stroke's strength is an estimate.
 - A stroke up to 60 ms ahead of a mark belongs to what follows the mark. Strokes outside the marks are listed, but not summarized or charted.
 - A stroke can join a place that's less than 80 ms away, and prefers one with its own name. An uncertain stroke counts toward a place's timing.
 - Marks may have decimal commas, labels and `#` comment lines. A label that starts with a digit needs both times before it. The last repetition may end after the recording does.

@@ -30,8 +30,9 @@ The second line makes a synthetic session. Open demo/chart.svg in a browser. The
 
 **Examples.** Make a folder for each stroke, under your own name for it, and put WAV files in it, as
 in `examples/gin/take.wav`. A file may hold one stroke or many. Let each die away before the next,
-and use the same drum, room and microphone as for the phrase. Every type needs three clean examples.
-Leave out the recording, as in `./sabar demo/examples`, to see which were set aside and why.
+and use the same drum, room and microphone as for the phrase. Every type needs three clean examples,
+and copies of one stroke count once. Leave out the recording, as in `./sabar demo/examples`, to see
+which were set aside and why.
 
 **Marks** are optional. Write the time at which each repetition starts on a line of its own, as `4.25`
 or `1:04.25`, and then the time at which the last one ends. If you pause between repetitions, write
@@ -53,26 +54,31 @@ The exit code is 1 if the examples are refused, and 2 if an option or a file can
 ## How it works
 
 Each type's spectrum, as it unfolds over a quarter of a second, is learned by a nonnegative matrix
-factorization of its examples. Attacks are found in the waveform. The sound around each one is then
-factorized into the learned shapes: a new stroke, its neighbors, and the rings of earlier strokes.
-An hour of playing takes about 15 seconds on four cores, and 1 GB of memory.
+factorization of its examples. Clipped peaks are rounded off, a room's distinct echoes are canceled,
+and attacks are found in the waveform. The sound around each one is then factorized into the learned
+shapes: a new stroke, its neighbors, and the rings of earlier strokes. An hour of playing takes about
+15 seconds on four cores, and 1 GB of memory, or 1.7 GB if it has echoes.
 
 ## What's proved and what's tested
 
-Proved:
-- The examples are refused exactly when there's no type, or a type has fewer than three that were
-  judged clean, and then labeling never begins. Judging an example is only tested.
-- Each attack that's found becomes one stroke, at the time of its own sample. Finding attacks, and
-  turning a sample into a time, are only tested.
-- Learning and labeling pass your names on unchanged. Reading and printing them is only tested.
-- Given the types' scores, a stroke is uncertain between types exactly when two or more come close to
-  the best, and gets one name only if no other type fits as well. The scores are only tested.
-- A place counts under each name just the strokes that were given it outright.
-- Repetitions never overlap, no time belongs to two of them, and none is lost at a mark between two.
-  That each stroke then lands in exactly one place is only tested.
-- The chart is saved only after a check that it replaces nothing but an SVG or an empty file. That
-  check is only tested. That no other file is written is enforced at run time.
+Each proof covers the runs that finish. That the program never crashes is only tested.
 
-Everything else is only tested, including the factorization, the strengths and the drawing.
+| About | Proved | Only tested |
+|-|-|-|
+| Times | Each attack that's found becomes one stroke, at its own sample's time to the microsecond. Strokes are in order, and no two share a time. The list, the summary and the chart are given those strokes unchanged, whatever your marks say. | That an attack is found where you played, and nowhere else. Printing and drawing its time. |
+| Names | Learning and labeling pass your names on unchanged. | Reading them, and writing them in the report, a refusal and the chart. |
+| Uncertain strokes | Given the types' scores, a stroke is uncertain between types exactly when two or more come close to the best, and gets one name only if no other type fits as well. A place counts under each name just the strokes that were given it outright, and its average gets one name only if most of its strokes have it. | The scores, and how a verdict is printed and drawn. |
+| Examples | They're refused exactly when there's no type, or a type has fewer than three that were judged clean, and then labeling never begins. No two of a type's clean examples have identical spectra. | Judging an example, which includes noticing a copy that was trimmed or turned down. |
+| The summary | Repetitions never overlap. With any marks, each stroke of a repetition is in exactly one place, no other stroke is in any, and no place has two from one repetition. | Reading your marks, which place a stroke joins, and the printed figures. Those are compared with ones that are worked out separately, on generated playing with pauses. |
+| Your files | Saving the chart is the only way that a file is changed, and it follows a check that it replaces nothing but an SVG or an empty file. | That check. The limit to the `--chart` file is enforced at run time. |
+
+Everything else is only tested, including the factorization, the strengths, and that a ring, an echo
+or a clipped peak isn't listed as a stroke.
+
 **All of the test audio is synthetic: the program hasn't heard a real sabar.** In the tests, times
-are right to within 2 ms. A soft stroke in noise, or within about 30 ms of a louder one, can be missed.
+are right to within 2 ms, and a sharp stroke's to within a quarter of one. These limits are known:
+- A soft stroke in noise, or within about 30 ms of a louder one, can be missed. A dull one that's
+  barely above the noise can be listed several milliseconds off.
+- Extra strokes can still be listed in a very live room, after an echo that's loud or muffled, when
+  there are both echoes and clipping, or with peaks of more than about five times full scale.
+- A recording that starts just after a stroke can list that stroke at time 0.
