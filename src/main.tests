@@ -250,3 +250,12 @@ test "a chart never replaces one of her own files" with scenarios {
     expect read_file_bytes(path) == before
   })
 }
+
+test "a recording's name can't break the chart" with scenarios {
+  odd = each("\u{fffe}", "\u{ffff}", "\u{1}")
+  with_examples(() => {
+    write_file("a{odd}.wav", wav_file([]))
+    expect run_command("kit a{odd}.wav --chart c.svg").exit_code == 0
+    expect read_file("c.svg") is some(svg) and svg.contains(">a\u{fffd}.wav</text>")
+  })
+}
