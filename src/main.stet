@@ -73,7 +73,7 @@ fn run(options: Options) {
   if options.chart is some(file) {
     title = printf.replace_control_chars(file_name(recording_file.text()))
     names = learned.types.map(stroke_type => stroke_type.name)
-    chart_file.save(file.path(), chart.draw(title, names, strokes, repetitions, places).text())
+    chart_file.save(file.path(), chart.draw(title, names, strokes, repetitions, places).xml())
   }
 }
 
