@@ -66,3 +66,12 @@ test "a damaged byte is refused, or leaves finite samples" (position: u8, byte: 
   decoded = decode(file) catch _ { return }
   expect decoded.samples.all(sample => sample.is_finite())
 }
+
+// Returns a file whose header counts only the first `counted` bytes of its samples.
+fn miscounted(fields: [u8], samples: [u8], counted: Int) -> List<u8> {
+  concat([file_of(fields, samples[..counted]), samples[counted..]])
+}
+
+test "a file whose recorder stopped before filling in its size is refused" {
+  expect decode(miscounted(format_fields(1, 16), [1; 100], 0)) fails :damaged
+}
