@@ -75,3 +75,29 @@ fn miscounted(fields: [u8], samples: [u8], counted: Int) -> List<u8> {
 test "a file whose recorder stopped before filling in its size is refused" {
   expect decode(miscounted(format_fields(1, 16), [1; 100], 0)) fails :damaged
 }
+
+test "sound is never left out, wherever the header says that it ends" (counted: u8, pitch: u8) {
+  level = each(3.0, 300.0, 30_000.0)
+  var samples = List<u8>()
+  for i in 0..300 {
+    sample = level * (0.01 * F64(Int(pitch) + 10) * F64(i)).sin()
+    samples.put_le16(u16.wrap(sample.to_int() else panic("a tone is finite")))
+  }
+
+  fields = format_fields(1, 16)
+  expect decode(file_of(fields, samples)).samples.size == 300
+  expect decode(miscounted(fields, samples, 2 * Int(counted))) fails :damaged
+}
+
+test "tags and padding may follow the samples" (samples: List<u8>, tag: List<u8>) {
+  file = file_of(format_fields(1, 8), samples)
+  after = each(
+    concat([chunk("LIST", tag), chunk("id3 ", tag)]),
+    concat(["ID3\u{4}", tag]),
+    concat(["TAG", tag]),
+    List.filled(512, u8(0)),
+    concat(["\r\n"]),
+  )
+
+  expect decode(concat([file, after])) == decode(file)
+}
