@@ -18,7 +18,7 @@
 7. My recordings are never changed.
 
 ## Other rules
-- Audio is WAV, with integer or floating-point samples, from 8 to 768 kHz. Channels are averaged, and files needn't share a rate. A damaged or truncated file stops the run.
+- Audio is WAV, with integer or floating-point samples, from 8 to 768 kHz. Channels are averaged, and files needn't share a rate. A damaged or truncated file stops the run, and so does one with more sound than its header counts.
 - An example is set aside if it's clipped, is within 250 ms of another stroke, peaks less than 20 dB above the sound before it, is cut off in its first quarter second while still ringing, is 25 dB fainter than another in its file, is a copy of an earlier clean example of its type, or is unlike the type's other examples.
 - A copy is the same recorded stroke, even if it's been trimmed, turned up or down, or saved with fewer bits. The first one counts.
 - Hidden files and folders among the examples are ignored, so a name can't start with a dot. Other files that aren't `.wav` files in a stroke's folder are reported as skipped.

@@ -98,6 +98,21 @@ fn read_samples(format: Format, chunk: [u8]) -> Sound {
   mixed
 }
 
+const chunk_header_size = 8
+
+// Returns whether these bytes are only chunks, padding, or an ID3 tag that a player has added.
+fn is_metadata(bytes: [u8]) -> Bool {
+  var rest = bytes
+  loop {
+    rest = rest[(rest.find_where(byte => byte != 0) else rest.size)..]
+    size = rest.le32(4) else return true
+    if rest.starts_with("ID3") or rest.starts_with("TAG") { return true }
+    is_named = rest[..4].all(byte => byte is ' '..='~')
+    if not is_named or size > rest.size - chunk_header_size { return false }
+    rest = rest[chunk_header_size + Int(size)..]
+  }
+}
+
 fn read_chunks(bytes: [u8]) -> Sound {
   var chunks = cursor.new(bytes)
   var format: Format? = none
@@ -106,6 +121,9 @@ fn read_chunks(bytes: [u8]) -> Sound {
     size = Int(chunks.le32())
     if name == "data".bytes {
       samples = if size == unknown_size { chunks.rest } else { chunks.bytes(size) }
+
+      // A recorder that loses power leaves more samples than its header counts.
+      if not is_metadata(chunks.rest) { fail Problem.damaged }
       return read_samples(format else fail Problem.damaged, samples)
     }
 
