@@ -31,3 +31,10 @@ test "any text is read or refused" (before: Text, after: Text) {
   repetitions = parse("{before}\n5\n6 {after}", 2m) catch _ { return }
   expect not repetitions.is_empty()
 }
+
+test "an end isn't taken for a label" {
+  expect spans("0.5 - 1.7\n3 - 4.2\n5 - 6.2") fails BadMark { line: 1, mistake: :not_a_time }
+  expect spans("0 .9\n2 3") == [(0s, 0.9s), (2s, 3s)]
+}
+
+test "lines may end as an old Mac ends them" { expect spans("1\r2\r3\r") == [(1s, 2s), (2s, 3s)] }
