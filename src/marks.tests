@@ -38,3 +38,20 @@ test "an end isn't taken for a label" {
 }
 
 test "lines may end as an old Mac ends them" { expect spans("1\r2\r3\r") == [(1s, 2s), (2s, 3s)] }
+
+const punctuation: List<Text> = [" ", "\t", "\u{a0}", "-", "–", ">", "→", ";", "|", "/", "…", "="]
+
+test "whatever is between a start and an end, they're both read or refused" (picks: List<u8>) {
+  between = picks.map(pick => punctuation[Int(pick) % punctuation.size]).join("")
+  text = ["1.5 {between}2.5", "4 {between}5", "7 {between}8"].join(each("\n", "\r\n", "\r"))
+  if between.bytes.all(byte => byte is ' ' | '\t') {
+    expect spans(text) == [(1.5s, 2.5s), (4s, 5s), (7s, 8s)]
+  } else {
+    expect spans(text) fails BadMark { line: 1, mistake: :not_a_time }
+  }
+}
+
+test "a label may have a number in it" {
+  label = each("take 2", "- take 2", "#2", "(2)", "ñ2", "پ 2", "!", "...")
+  expect spans("1 {label}\n3 {label}") == [(1s, 3s)]
+}
