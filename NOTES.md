@@ -29,6 +29,6 @@
 - A clipped recording is labeled, with its peaks rounded off, so a clipped stroke's strength is an estimate.
 - A stroke up to 60 ms ahead of a mark belongs to what follows the mark. Strokes outside the marks are listed, but not summarized or charted.
 - A stroke can join a place that's less than 80 ms away, and prefers one with its own name. An uncertain stroke counts toward a place's timing.
-- Marks may have decimal commas, labels and `#` comment lines. A label that starts with a digit needs both times before it. The last repetition may end after the recording does.
+- Marks may have decimal commas, labels and `#` comment lines. After a single time, a number is its end unless a letter, `#` or `(` comes first, and anything but space between the two, as in `1 - 2`, is refused. The last repetition may end after the recording does.
 - The chart's average shows the places that were played in at least half of the repetitions, and names one only if most of its strokes agree. Without marks, each staff is four seconds.
 - `--chart` replaces only an empty file, or one that starts with `<svg`.

@@ -1,5 +1,6 @@
 // Reads the marks with which she divides a recording into repetitions. Audacity's exported labels
 // are in this form too.
+import unicode
 
 pub data Repetition { start: Duration, end: Duration } where 0s <= start < end
 
@@ -30,18 +31,29 @@ fn parse_time(text: Str) -> Duration? {
 // A mark with no end of its own runs to the next one.
 type Mark { line: Int, start: Duration, end: Duration? }
 
+// A number with only punctuation before it, as in "1 - 2", was meant as an end.
+fn is_label(text: Str) -> Bool {
+  for c in text.chars {
+    if c.is_digit() { return false }
+    if unicode.is_letter(c) or c is '#' | '(' { return true }
+  }
+
+  true
+}
+
 fn parse_mark(line: Int, words: [Str]) -> Mark {
   start = parse_time(words[0]) else fail BadMark { line, mistake: :not_a_time }
 
   // Anything after the times is a label.
-  if words.size == 1 or not words[1][0].is_digit() { return Mark { line, start, end: none } }
+  if is_label(words[1..].join(" ")) { return Mark { line, start, end: none } }
   end = parse_time(words[1]) else fail BadMark { line, mistake: :not_a_time }
   Mark { line, start, end: if end == start { none } else { end } }
 }
 
 fn parse_marks(text: Str) -> List<Mark> {
   var marks = List<Mark>()
-  for index, line in text.trim_prefix("\u{feff}").lines() {
+  plain = text.trim_prefix("\u{feff}").replace("\r\n", "\n").replace("\r", "\n")
+  for index, line in plain.lines() {
     words = line.words().list()
 
     // Audacity writes a label's frequency range on a line that starts with a backslash.
