@@ -141,6 +141,25 @@ test "a clipped recording lists just what was played" with scenarios {
   })
 }
 
+test "clipped examples are refused, even if they were turned down afterward" with scenarios {
+  clipped = drum.overloaded(Studio {}.record(isolated(:tone, 3)), 4.0)
+  with_examples(() => {
+    samples = clipped.samples.map(sample => 0.7 * sample)
+    write_file("kit/pin/a.wav", encoded(Sound { rate: clipped.rate, samples }))
+    refused = run_command("kit")
+    expect refused.exit_code == 1 and refused.stdout.count("it's clipped") == 3
+  })
+}
+
+test "a clipped 16-bit recording has no more strokes once it's saved as floats" with scenarios {
+  clipped = drum.overloaded(Studio { seed: 0 }.record(drum.loud_hands(0)), 4.0)
+  with_examples(() => {
+    samples = clipped.samples.map(sample => min(sample, 32_767.0 / 32_768.0))
+    write_file("phrase.wav", encoded(Sound { rate: clipped.rate, samples }))
+    expect run_command("kit phrase.wav").stdout.contains("Strokes: 12,")
+  })
+}
+
 test "a silent recording has no strokes" with scenarios {
   with_examples(() => {
     write_file("phrase.wav", wav_file([]))
