@@ -1,3 +1,6 @@
+import random
+import ./drum { Hit, Studio, Touch }
+
 fn chunk(name: Str, body: [u8]) -> List<u8> {
   concat([name, u32(body.size).le_bytes(), body, List.filled(body.size % 2, u8(0))])
 }
@@ -100,4 +103,47 @@ test "tags and padding may follow the samples" (samples: List<u8>, tag: List<u8>
   )
 
   expect decode(concat([file, after])) == decode(file)
+}
+
+// What an editor has done to a recording. A second channel is from a microphone that didn't clip.
+type Export { percent: Volume, is_dithered: Bool, is_stereo: Bool }
+type Volume = Int where 10 <= it <= 99
+
+fn Export.file(self, first: Sound, second: Sound) -> List<u8> {
+  var rng = random.new(1), samples = List<u8>()
+  channels = if @is_stereo { 2 } else { 1 }
+  for at in 0..first.samples.size {
+    for level in [first.sample(at), second.sample(at)][..channels] {
+      dither = if @is_dithered { rng.float() - rng.float() } else { 0.0 }
+      sample = (327.68 * F64(@percent) * level + dither).round()
+      samples.put_le16(u16.wrap(sample.to_int() else panic("a drum is finite")))
+    }
+  }
+
+  file_of(format_fields(1, 16, u16(channels), u32(first.rate)), samples)
+}
+
+test "clipping is found where it happened, however the file was saved" (
+  export: Export,
+  touch: Touch,
+  seed: u64,
+) {
+  clean = Studio { seed }.record([Hit { time: 10ms, touch }])
+  clipped = drum.overloaded(clean, 3.0)
+  found = Set.of(decode(export.file(clipped, clean)).at_full_scale)
+  expect 10 * clipped.at_full_scale.count(at => found.has(at)) >= 9 * clipped.at_full_scale.size
+  expect found.all(at => clipped.sample(at).abs() > 0.99)
+}
+
+test "a smooth peak isn't taken for clipping, however coarsely it's stored" (
+  touch: Touch,
+  seed: u64,
+  bits: u8,
+) {
+  rate = [8000, 44_100, 96_000][Int(seed % 3)]
+  steps = F32(F64(2).powi(5 + Int(bits) % 11))
+  var coarse = Studio { seed, rate }.record([Hit { time: 10ms, touch }])
+  for edit sample in coarse.samples { sample = (steps * sample).round() / steps }
+  export = Export { percent: 70, is_dithered: false, is_stereo: false }
+  expect decode(export.file(coarse, coarse)).at_full_scale == []
 }
