@@ -1,12 +1,15 @@
 import ./attacks
 import ./drum { Studio, loud_hands }
 
+fn found_in(sound: Sound) -> List<Int> { find(sound.samples.size, at => sound.sample(at)).sorted() }
+
 test "a clipped ring isn't an attack, even if the recording was turned down afterward" {
   (seed, peak, is_turned_down) = (u64(each(0..6)), each(F32(2), F32(3)), each(false, true))
   hits = loud_hands(seed)
   var recorded = drum.overloaded(Studio { seed }.record(hits), peak)
   if is_turned_down {
     recorded = Sound { rate: recorded.rate, samples: recorded.samples.map(sample => 0.7 * sample) }
+    recorded.clipped = found_in(recorded)
   }
 
   repair(edit recorded)
@@ -24,7 +27,7 @@ test "a clipped tone gets its peaks back" {
 
 test "a recording that isn't clipped is left alone" {
   clean = Studio {}.record(loud_hands(1))
-  var repaired = copy clean
+  var repaired = Sound { ..clean, clipped: found_in(clean) }
   repair(edit repaired)
   expect repaired == clean
 }
@@ -33,9 +36,14 @@ test "only clipped samples change, and they stay finite" (levels: List<i8>, is_h
   scale = if is_huge { F32.max_value() / 256.0 } else { F32(0.5) }
   samples = levels.map(level => scale * F32(level.clamp(-2, 2)))
   var repaired = Sound { rate: 8000, samples }
-  repair(edit repaired)
   for at, sample in samples {
     is_extreme = samples.all(other => other <= sample) or samples.all(other => other >= sample)
-    expect repaired.samples[at].is_finite() and (is_extreme or repaired.samples[at] == sample)
+    if is_extreme { repaired.clipped.push(at) }
+  }
+
+  repair(edit repaired)
+  for at, sample in samples {
+    expect repaired.samples[at].is_finite()
+    expect repaired.clipped.has(at) or repaired.samples[at] == sample
   }
 }

@@ -83,7 +83,7 @@ pub fn overloaded(clean: Sound, peak: F32) -> Sound {
   var recorded = copy clean
   for at, edit sample in recorded.samples {
     sample = (sample * peak / highest).clamp(-1.0, 1.0)
-    if sample.abs() == 1.0 { recorded.at_full_scale.push(at) }
+    if sample.abs() == 1.0 { recorded.clipped.push(at) }
   }
 
   recorded

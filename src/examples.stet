@@ -9,7 +9,7 @@ import ./spectrum { Analyzer, power_ratio }
 const clearance = power_ratio(20.0)
 
 // A file that has been normalized touches full scale without being clipped.
-const max_samples_at_full_scale = 3
+const max_clipped_samples = 3
 
 const loudest_echo = power_ratio(-15.0)
 const faintest = power_ratio(-25.0)
@@ -44,8 +44,7 @@ fn flaw_of(analyzer: Analyzer, all_attacks: [Int], attack: Int, peak_power: F64)
   length = recorded.samples_in(shape.length)
   reach = recorded.samples_in(shape.frame_reach + 2ms)
   end = recorded.samples.size
-  if recorded.at_full_scale.count(at => attack <= at < attack + length)
-      > max_samples_at_full_scale {
+  if recorded.clipped.count(at => attack <= at < attack + length) > max_clipped_samples {
     return :clipped
   }
 

@@ -21,7 +21,7 @@ test "a silent file holds no examples" { expect flaws(Studio {}.record([])) == [
 
 test "a clipped stroke is set aside, but not one that just touches full scale" {
   var recorded = Studio {}.record(drum.isolated(:tone, 2))
-  recorded.at_full_scale = [1700, 1701, 1702, 1703, 11_300]
+  recorded.clipped = [1700, 1701, 1702, 1703, 11_300]
   expect flaws(recorded) == [:clipped, none]
 }
 

@@ -6,8 +6,8 @@ pub type SampleRate = Int where 8000 <= it <= 768_000
 
 pub data Sound {
   rate: SampleRate,
-  samples: List<F32>,             // Full scale is 1.
-  at_full_scale: List<Int> = [],  // The samples at which any channel hit its limit, in order.
+  samples: List<F32>,       // Full scale is 1.
+  clipped: List<Int> = [],  // The samples at which any channel hit its limit, in order.
 }
 
 // Returns the number of samples in `span`, to the nearest one.

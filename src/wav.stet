@@ -1,5 +1,6 @@
 // Reads WAV files that hold plain integer or floating-point samples.
 import cursor
+import ./clipping
 import ./sound { SampleRate, Sound }
 
 pub table Problem | message: Str {
@@ -56,16 +57,19 @@ fn read_format(chunk: [u8]) -> Format {
 }
 
 // Reads a little-endian two's complement number as a fraction of full scale.
-fn signed_level(bytes: [u8]) -> F64 {
+inline fn signed_level(bytes: [u8]) -> F64 {
   var fraction = 0.0
   for byte in bytes { fraction = fraction / 256.0 + F64(byte) / 128.0 }
   if fraction < 1.0 { fraction } else { fraction - 2.0 }
 }
 
-fn Encoding.level(self, bytes: [u8]) -> F64 {
+// Each sample is read several times, and the constant widths keep that quick.
+inline fn Encoding.level(self, bytes: [u8]) -> F64 {
   match self {
     :unsigned8 => F64(bytes[0]) / 128.0 - 1.0
-    :signed16 | :signed24 | :signed32 => signed_level(bytes)
+    :signed16 => signed_level(bytes[..2])
+    :signed24 => signed_level(bytes[..3])
+    :signed32 => signed_level(bytes[..4])
     :float32 => F64(F32.from_bits(bytes.load_le32(0)))
     :float64 => F64.from_bits(bytes.load_le64(0))
   }
@@ -91,10 +95,18 @@ fn read_samples(format: Format, chunk: [u8]) -> Sound {
     // This refuses NaN too, and leaves room to subtract one sample from another.
     sample = F32(total / F64(format.channels))
     if not (sample.abs() <= F32.max_value() / 2.0) { fail Problem.damaged }
-    if is_at_limit { mixed.at_full_scale.push(mixed.samples.size) }
+    if is_at_limit { mixed.clipped.push(mixed.samples.size) }
     mixed.samples.push(sample)
   }
 
+  for channel in 0..format.channels {
+    mixed.clipped.append(clipping.find(mixed.samples.size, at => {
+      encoding.level(chunk[at * frame_width + channel * encoding.width..][..encoding.width])
+    }))
+  }
+
+  mixed.clipped.sort()
+  mixed.clipped.dedup()
   mixed
 }
 

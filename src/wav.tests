@@ -47,7 +47,7 @@ test "an extensible header names the real encoding" {
 
 test "channels are averaged, and one at full scale is noticed" {
   stereo = decode(file_of(format_fields(1, 16, 2, 44_100), [0, 0x40, 0, 0, 0, 0x80, 0, 0]))
-  expect stereo == Sound { rate: 44_100, samples: [0.25, -0.5], at_full_scale: [1] }
+  expect stereo == Sound { rate: 44_100, samples: [0.25, -0.5], clipped: [1] }
 }
 
 test "a file that can't be read says why" {
@@ -129,10 +129,22 @@ test "clipping is found where it happened, however the file was saved" (
   seed: u64,
 ) {
   clean = Studio { seed }.record([Hit { time: 10ms, touch }])
-  clipped = drum.overloaded(clean, 3.0)
-  found = Set.of(decode(export.file(clipped, clean)).at_full_scale)
-  expect 10 * clipped.at_full_scale.count(at => found.has(at)) >= 9 * clipped.at_full_scale.size
-  expect found.all(at => clipped.sample(at).abs() > 0.99)
+  loud = drum.overloaded(clean, 3.0)
+  found = Set.of(decode(export.file(loud, clean)).clipped)
+  expect found.all(at => loud.sample(at).abs() > 0.99)
+
+  // Fewer than eight samples at a limit can't be told from noise on a peak.
+  for limit in [-1.0, 1.0] {
+    held = loud.clipped.filter(at => loud.sample(at) == limit)
+    if held.size >= 8 { expect held.all(at => found.has(at)) }
+  }
+}
+
+fn clipping_when_rounded(studio: Studio, touch: Touch, bits: Int) -> List<Int> {
+  steps = F32(F64(2).powi(bits - 1))
+  var coarse = studio.record([Hit { time: 10ms, touch }])
+  for edit sample in coarse.samples { sample = (steps * sample).round() / steps }
+  decode(Export { percent: 70, is_dithered: false, is_stereo: false }.file(coarse, coarse)).clipped
 }
 
 test "a smooth peak isn't taken for clipping, however coarsely it's stored" (
@@ -141,9 +153,10 @@ test "a smooth peak isn't taken for clipping, however coarsely it's stored" (
   bits: u8,
 ) {
   rate = [8000, 44_100, 96_000][Int(seed % 3)]
-  steps = F32(F64(2).powi(5 + Int(bits) % 11))
-  var coarse = Studio { seed, rate }.record([Hit { time: 10ms, touch }])
-  for edit sample in coarse.samples { sample = (steps * sample).round() / steps }
-  export = Export { percent: 70, is_dithered: false, is_stereo: false }
-  expect decode(export.file(coarse, coarse)).at_full_scale == []
+  expect clipping_when_rounded(Studio { seed, rate }, touch, 6 + Int(bits) % 11) == []
+}
+
+test "noise that holds a peak level for four samples isn't clipping" {
+  studio = Studio { seed: 7_626_975_063_086_887_262, rate: 96_000 }
+  expect clipping_when_rounded(studio, :tone, 12) == []
 }
