@@ -91,3 +91,9 @@ test "strokes in a pause aren't summarized, and the pause doesn't shift what fol
       .map(place => place.strokes.map(one => one.stroke.time.ms()))
     == [[1000, 4940], [1500, 5500], [1939]]
 }
+
+test "the last stroke before a pause is summarized, however close it is to the end mark" {
+  strokes = [1000, 1970, 5000, 5970].map(ms => stroke(ms))
+  places = find_places(strokes, marks.parse("1 2\n5 6", 1m))
+  expect places.map(place => place.strokes.size) == [2, 2]
+}
