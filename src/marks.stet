@@ -1,6 +1,7 @@
 // Reads the marks with which she divides a recording into repetitions. Audacity's exported labels
 // are in this form too.
 import unicode
+import ./placement
 
 pub data Repetition { start: Duration, end: Duration } where 0s <= start < end
 
@@ -70,8 +71,21 @@ pub spec fn are_in_order(repetitions: [Repetition]) -> Bool {
   }
 }
 
+spec fn keeps_its_strokes(repetition: Repetition, next_start: Duration) -> Bool {
+  every time: Duration {
+    if repetition.start <= time < repetition.end and time < next_start - 60ms {
+      placement.belongs_to(time, repetition)
+    }
+  }
+}
+
 pub fn parse(text: Str, recording_length: Duration) -> List<Repetition> {
   claim if succeeds { not result.is_empty() and are_in_order(result) }
+
+  // A stroke between a repetition's marks stays in it, unless it's just ahead of the next one.
+  claim if succeeds {
+    every i in 1..result.size { keeps_its_strokes(result[i - 1], result[i].start) }
+  }
 
   marks = parse_marks(text)
   var repetitions = List<Repetition>()

@@ -97,3 +97,26 @@ test "the last stroke before a pause is summarized, however close it is to the e
   places = find_places(strokes, marks.parse("1 2\n5 6", 1m))
   expect places.map(place => place.strokes.size) == [2, 2]
 }
+
+test "every stroke between a start and an end that she wrote is summarized once" (
+  first: Span,
+  later: List<Span>,
+  times: List<u8>,
+) {
+  var written = List<(Duration, Duration)>(), text = "", end = 0s
+  for span in [first] + later {
+    start = end + 20ms * span.pause
+    end = start + 20ms * (span.length + 1)
+    written.push((start, end))
+    text.add("{start.float_seconds()} {end.float_seconds()}\n")
+  }
+
+  strokes = Set.of(times).keys().sorted().map(time => stroke(10 * Int(time)))
+  placed = find_places(strokes, marks.parse(text, end)).flat_map(place => place.strokes)
+  for one in strokes {
+    count = placed.count(played => played.stroke == one)
+    is_marked = written.any(((from, to)) => from <= one.time < to)
+    is_early = written.any(((from, _)) => 0s < from - one.time <= 60ms)
+    expect count == if is_marked or is_early { 1 } else { 0 }
+  }
+}
