@@ -6,7 +6,7 @@
 - How close is "about equally"? Here, a second type fits at least 80% as well as the best, or has at least 60% of the largest amplitude when all the types are mixed.
 - How does she mark repetitions? Here, with a text file of times.
 - Does she have one name for a flam? Here, a type is a single attack, so a flam is listed as two strokes and isn't a clean example. A hand and the stick that land together are one stroke, which is uncertain if they're about as strong.
-- Should a stroke in the last 60 ms of a repetition count if a pause follows? Here it doesn't, since it's taken for an early next downbeat, and it's reported as outside the repetitions. So an end mark has to come more than 60 ms after the last stroke.
+- Should a stroke in the 60 ms before a closing mark count, when the marks are single times? Here it doesn't, since it's taken for a final downbeat. It does count if she writes a start and an end on the last line.
 
 ## Rules that must always hold
 1. A stroke is listed at the time I played it. Nothing moves it toward a grid or toward my marks.
@@ -28,7 +28,7 @@
 - An echo isn't listed. It's a copy of a stroke's waveform that comes at the same delay, from 12 to 200 ms, after most of a file's sharp strokes, and after at least three. It has at most 35% of the amplitude, and less after 43 ms, down to 7.5%. Anything else is a stroke.
 - An example is clipped if more than three of its samples, in any channel, are at full scale, or are cut off flat at that channel's own highest or lowest level. So turning it down afterward doesn't make it clean, as long as its file has eight samples that are cut off at that level.
 - A clipped recording is labeled, with its peaks rounded off, so a clipped stroke's strength is an estimate.
-- A stroke up to 60 ms ahead of a mark belongs to what follows the mark. Strokes outside the marks are listed, but not summarized or charted.
+- A stroke up to 60 ms ahead of a repetition's start belongs to that repetition. Before a pause, a repetition keeps its strokes up to its end. Strokes outside the marks are listed, but not summarized or charted.
 - A stroke can join a place that's less than 80 ms away, and prefers one with its own name. An uncertain stroke counts toward a place's timing.
 - Marks may have decimal commas, labels and `#` comment lines. After a single time, a number is its end unless a letter, `#` or `(` comes first, and anything but space between the two, as in `1 - 2`, is refused. The last repetition may end after the recording does.
 - The chart's average shows the places that were played in at least half of the repetitions, and names one only if most of its strokes agree. Without marks, each staff is four seconds.

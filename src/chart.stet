@@ -76,7 +76,7 @@ fn average_staff(places: [Place], repetitions: [Repetition]) -> Staff {
 fn marked_staffs(strokes: [Stroke], repetitions: [Repetition], places: [Place]) -> List<Staff> {
   var staffs: List<Staff> = [average_staff(places, repetitions)]
   for index, repetition in repetitions {
-    inside = strokes.filter(stroke => placement.belongs_to(stroke.time, repetition))
+    inside = strokes.filter(stroke => marks.belongs_to(stroke.time, repetition))
     staffs.push(staff_of("Repetition {index + 1}", repetition.start, repetition.length(), inside))
   }
 

@@ -1,11 +1,19 @@
 // Reads the marks with which she divides a recording into repetitions. Audacity's exported labels
 // are in this form too.
 import unicode
-import ./placement
 
-pub data Repetition { start: Duration, end: Duration } where 0s <= start < end
+// A stroke that comes this much ahead of a repetition's start belongs to that repetition.
+const anticipation = 60ms
+
+// `handover` is the last part of a repetition, in which a stroke is an early start of the next.
+pub data Repetition { start: Duration, end: Duration, handover: Duration = anticipation }
+  where 0s <= start < end and 0s <= handover <= anticipation
 
 pub fn Repetition.length(self) -> Duration { @end - @start }
+
+pub fn belongs_to(time: Duration, repetition: Repetition) -> Bool {
+  repetition.start - anticipation <= time < repetition.end - repetition.handover
+}
 
 pub table Mistake | message: Str {
   not_a_time      | "expected a time, such as 4.25 or 1:04.25"
@@ -65,16 +73,20 @@ fn parse_marks(text: Str) -> List<Mark> {
   marks
 }
 
+spec fn is_before(repetition: Repetition, next_start: Duration) -> Bool {
+  repetition.end <= next_start and repetition.end - repetition.handover <= next_start - 60ms
+}
+
 pub spec fn are_in_order(repetitions: [Repetition]) -> Bool {
   every later in 0..repetitions.size {
-    every earlier in 0..later { repetitions[earlier].end <= repetitions[later].start }
+    every earlier in 0..later { is_before(repetitions[earlier], repetitions[later].start) }
   }
 }
 
 spec fn keeps_its_strokes(repetition: Repetition, next_start: Duration) -> Bool {
   every time: Duration {
     if repetition.start <= time < repetition.end and time < next_start - 60ms {
-      placement.belongs_to(time, repetition)
+      belongs_to(time, repetition)
     }
   }
 }
@@ -94,11 +106,16 @@ pub fn parse(text: Str, recording_length: Duration) -> List<Repetition> {
     is_closing = i > 0 and i == marks.size - 1 and mark.end is none and marks[i - 1].end is none
     if is_closing { break }
 
-    end = mark.end else marks.get(i + 1)?.start else fail BadMark { line, mistake: :no_end }
+    // A closing mark counts as a start, since she may finish on the downbeat there, or play on.
+    next_start = marks.get(i + 1)?.start
+    end = mark.end else next_start else fail BadMark { line, mistake: :no_end }
     earliest = repetitions.last()?.end else 0s
     if not (earliest <= mark.start < end) { fail BadMark { line, mistake: :out_of_order } }
     if mark.start >= recording_length { fail BadMark { line, mistake: :after_recording } }
-    repetitions.push(Repetition { start: mark.start, end })
+
+    pause = next_start.map(start => start - end) else anticipation
+    handover = anticipation - pause.clamp(0s, anticipation)
+    repetitions.push(Repetition { start: mark.start, end, handover })
   }
 
   if repetitions.is_empty() { fail BadMark { line: 1, mistake: :no_end } }

@@ -3,10 +3,7 @@
 import math
 import ./alignment
 import ./labeling { Stroke }
-import ./marks { Repetition }
-
-// A stroke that comes this much ahead of a mark belongs to what follows the mark.
-pub const anticipation = 60ms
+import ./marks { Repetition, belongs_to }
 
 // A stroke can be this far from its place, at its own repetition's tempo.
 const reach = 80ms
@@ -19,10 +16,6 @@ pub fn Played.after_mark(self) -> Duration { @stroke.time - @repetition.start }
 // Returns how far through its repetition the stroke is, as a fraction.
 pub fn Played.position(self) -> F64 {
   @after_mark().float_seconds() / @repetition.length().float_seconds()
-}
-
-pub fn belongs_to(time: Duration, repetition: Repetition) -> Bool {
-  repetition.start - anticipation <= time < repetition.end - anticipation
 }
 
 pub proof fn no_stroke_is_in_two_repetitions(time: Duration, repetitions: [Repetition]) {
@@ -109,7 +102,8 @@ pub spec fn times_counted(stroke: Stroke, places: [Place]) -> Int {
 // Returns how many times a stroke was played within a repetition. The 60 ms is from NOTES.md.
 pub spec fn times_played(stroke: Stroke, strokes: [Stroke], repetition: Repetition) -> Int {
   strokes.count(
-    one => one == stroke and repetition.start - 60ms <= one.time < repetition.end - 60ms
+    one => one == stroke
+      and repetition.start - 60ms <= one.time < repetition.end - repetition.handover
   )
 }
 

@@ -85,11 +85,11 @@ test "with any marks and pauses, each stroke is in its own repetition once" (
 }
 
 test "strokes in a pause aren't summarized, and the pause doesn't shift what follows" {
-  repetitions = [Repetition { start: 1s, end: 2s }, Repetition { start: 5s, end: 6s }]
-  strokes = [1000, 1500, 1939, 1940, 3000, 4939, 4940, 5500].map(ms => stroke(ms))
+  repetitions = marks.parse("1 2\n5 6", 1m)
+  strokes = [1000, 1500, 1939, 1940, 2000, 3000, 4939, 4940, 5500].map(ms => stroke(ms))
   expect find_places(strokes, repetitions)
       .map(place => place.strokes.map(one => one.stroke.time.ms()))
-    == [[1000, 4940], [1500, 5500], [1939]]
+    == [[1000, 4940], [1500, 5500], [1939], [1940]]
 }
 
 test "the last stroke before a pause is summarized, however close it is to the end mark" {

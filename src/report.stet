@@ -80,7 +80,7 @@ pub fn of_strokes(strokes: [Stroke]) -> Text {
 pub fn of_repetitions(strokes: [Stroke], repetitions: [Repetition]) -> Text {
   var rows = List<Row>(), outside = strokes.size
   for index, repetition in repetitions {
-    count = strokes.count(stroke => placement.belongs_to(stroke.time, repetition))
+    count = strokes.count(stroke => marks.belongs_to(stroke.time, repetition))
     outside -= count
     rows.push(Row {
       figures: ["{index + 1}", seconds(repetition.start), seconds(repetition.length())],
