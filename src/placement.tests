@@ -120,3 +120,13 @@ test "every stroke between a start and an end that she wrote is summarized once"
     expect count == if is_marked or is_early { 1 } else { 0 }
   }
 }
+
+test "an uneven start doesn't split one stroke of the phrase into two places" {
+  strokes = [455, 1545, 2480, 3520, 4490, 5510].map(ms => stroke(ms))
+  expect grouped(strokes, [0s, 1s, 2s, 3s, 4s, 5s, 6s]) == [[455, 1545, 2480, 3520, 4490, 5510]]
+}
+
+test "a grace note that's played once doesn't draw the early strokes away from their place" {
+  strokes = [465, 500, 1510, 2505, 3480, 4485, 5515].map(ms => stroke(ms))
+  expect grouped(strokes, [0s, 1s, 2s, 3s, 4s, 5s, 6s, 7s]).map(place => place.size) == [1, 6]
+}
