@@ -130,3 +130,17 @@ test "a grace note that's played once doesn't draw the early strokes away from t
   strokes = [465, 500, 1510, 2505, 3480, 4485, 5515].map(ms => stroke(ms))
   expect grouped(strokes, [0s, 1s, 2s, 3s, 4s, 5s, 6s, 7s]).map(place => place.size) == [1, 6]
 }
+
+type Lateness = Int where -30 <= it <= 30
+
+test "each stroke of an uneven phrase has one place" (later: List<[Lateness; 3]>) {
+  // The first two repetitions are too far apart to be paired with each other.
+  passes: List<[Int; 3]> =
+    [[-45, 45, 0], [45, -45, 0], [0, 0, 0]] + later.map(pass => [Int(pass[0]), pass[1], pass[2]])
+  strokes = List.filled_by(3 * passes.size, i => {
+    stroke(1000 * (i / 3) + 250 * (i % 3 + 1) + passes[i / 3][i % 3])
+  })
+
+  places = grouped(strokes, List.filled_by(passes.size + 1, i => 1s * i))
+  expect places.map(place => place.size) == [passes.size; 3]
+}
