@@ -29,7 +29,7 @@
 - An example is clipped if more than three of its samples, in any channel, are at full scale, or are cut off flat at that channel's own highest or lowest level. So turning it down afterward doesn't make it clean, as long as its file has eight samples that are cut off at that level.
 - A clipped recording is labeled, with its peaks rounded off, so a clipped stroke's strength is an estimate.
 - A stroke up to 60 ms ahead of a repetition's start belongs to that repetition. Before a pause, a repetition keeps its strokes up to its end. Strokes outside the marks are listed, but not summarized or charted.
-- A stroke can join a place that's less than 80 ms away, and prefers one with its own name. An uncertain stroke counts toward a place's timing.
+- A stroke can join a place that's less than 80 ms away, and prefers one with its own name, and one that's usually played. Neighboring places that are that close on average become one, unless a repetition has both. An uncertain stroke counts toward a place's timing.
 - Marks may have decimal commas, labels and `#` comment lines. After a single time, a number is its end unless a letter, `#` or `(` comes first, and anything but space between the two, as in `1 - 2`, is refused. The last repetition may end after the recording does.
 - The chart's average shows the places that were played in at least half of the repetitions, and names one only if most of its strokes agree. Without marks, each staff is four seconds.
 - `--chart` replaces only an empty file, or one that starts with `<svg`.

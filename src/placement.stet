@@ -94,6 +94,12 @@ fn Place.agreement(self, stroke: Stroke) -> F64 {
   F64(@name_counts.get(name) else 0) / F64(@strokes.size)
 }
 
+// A stroke prefers a place that has its own name, and one that's usually played. Otherwise a stray
+// stroke's place would gather the early or late half of its neighbor's strokes.
+fn Place.pull(self, played: Played) -> F64 {
+  @agreement(played.stroke) + F64(@strokes.size) / F64(played.index)
+}
+
 // Returns how many times a stroke is counted, in all of these places.
 pub spec fn times_counted(stroke: Stroke, places: [Place]) -> Int {
   places.sum(place => place.strokes.count(played => played.stroke == stroke))
@@ -164,6 +170,42 @@ fn add_all(edit places: List<Place>, played: [Played], paired: [Int?], index: In
   places.sort_by(place => place.position())
 }
 
+// Two places are really one if they're within reach on average, and she never played both.
+fn Place.is_split_from(self, later: Place) -> Bool {
+  length = @mean(played => played.repetition.length().float_seconds())
+  (later.position() - @position()) * length < reach.float_seconds()
+    and @strokes.all(ours => later.strokes.all(theirs => ours.index != theirs.index))
+}
+
+fn Place.absorb(edit self, other: Place) {
+  for played in other.strokes { @add(played) }
+  @strokes.sort_by(played => played.index)
+}
+
+// A stroke that's far from its place's first few strokes starts a second place. This rejoins them.
+fn rejoined(places: [Place]) -> List<Place> {
+  claim every stroke: Stroke {
+    times_counted(stroke, result) == times_counted(stroke, places)
+  }
+
+  claim every end: Int {
+    if every place in places { has_one_from_each(place, end) } {
+      every place in result { has_one_from_each(place, end) }
+    }
+  }
+
+  var joined = List<Place>()
+  for place in places {
+    if edit joined.last() is some(last) and last.is_split_from(place) {
+      last.absorb(place)
+    } else {
+      joined.push(place)
+    }
+  }
+
+  joined
+}
+
 // Returns the places in order. The strokes have to be in order too.
 pub fn find_places(strokes: [Stroke], repetitions: [Repetition]) -> List<Place> {
   // Each stroke of a repetition is counted once, unchanged, and nothing else is.
@@ -181,11 +223,11 @@ pub fn find_places(strokes: [Stroke], repetitions: [Repetition]) -> List<Place> 
       played.map(one => one.position()),
       places.map(place => place.position()),
       reach.float_seconds() / repetition.length().float_seconds(),
-      (item, target) => places[target].agreement(played[item].stroke),
+      (item, target) => places[target].pull(played[item]),
     )
 
     add_all(edit places, played, paired, index)
   }
 
-  places
+  rejoined(places)
 }
