@@ -127,3 +127,16 @@ test "cutting samples off the start moves every stroke by just that much" {
     expect (moved[i] + cut - attack).abs() <= whole.samples_in(250us)
   }
 }
+
+// Silences the sound from this time on, as an editor or a noise gate does.
+fn silence_from(edit recorded: Sound, time: Duration) {
+  start = recorded.samples_in(time)
+  recorded.samples[start..].fill(0.0)
+}
+
+test "a ring that's silenced partway through a recording isn't listed again" {
+  hits = [Hit { time: 100ms, touch: :tone }]
+  var recorded = Studio {}.record(hits)
+  silence_from(edit recorded, 200ms)
+  expect_found_in(recorded, hits)
+}
