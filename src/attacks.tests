@@ -140,3 +140,22 @@ test "a ring that's silenced partway through a recording isn't listed again" {
   silence_from(edit recorded, 200ms)
   expect_found_in(recorded, hits)
 }
+
+// This is a time from 40 to 300 ms after a stroke at 100 ms.
+fn time_in_ring(step: u16) -> Duration { 140ms + 4us * Int(step) }
+
+test "wherever a ring is silenced, it's one attack" (touch: Touch, step: u16, seed: u64) {
+  var recorded = Studio { seed }.record([Hit { time: 100ms, touch }])
+  silence_from(edit recorded, time_in_ring(step))
+  expect find(recorded).attacks.size == 1
+}
+
+test "a soft slap that stops a hand's ring dead is still found" (step: u16, seed: u64) {
+  touch = each(Touch.bass, Touch.tone)
+  slap = Hit { time: time_in_ring(step), touch: :slap, force: 0.25 }
+  var ring = Studio { seed }.record([Hit { time: 100ms, touch }])
+  silence_from(edit ring, slap.time)
+  var recorded = Studio { seed }.record([slap])
+  for at, edit sample in recorded.samples { sample += F32(ring.sample(at)) }
+  expect find(recorded).attacks.size == 2
+}
