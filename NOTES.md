@@ -25,6 +25,7 @@
 - A name that has a control character or one that SVG forbids, or isn't UTF-8, is refused and not altered.
 - A sound that's 35 dB below the recording's firm strokes isn't listed.
 - A recording may start on a stroke. Noise or a ring that it starts with isn't one.
+- The click of a ring that's cut off isn't listed, if the sound drops by 20 dB there.
 - An echo isn't listed. It's a copy of a stroke's waveform that comes at the same delay, from 12 to 200 ms, after most of a file's sharp strokes, and after at least three. It has at most 35% of the amplitude, and less after 43 ms, down to 7.5%. Anything else is a stroke.
 - An example is clipped if more than three of its samples, in any channel, are at full scale, or are cut off flat at that channel's own highest or lowest level. So turning it down afterward doesn't make it clean, as long as its file has eight samples that are cut off at that level.
 - A clipped recording is labeled, with its peaks rounded off, so a clipped stroke's strength is an estimate.

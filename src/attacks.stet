@@ -20,6 +20,9 @@ const merged_frames = 6
 // The windows of this many frames spill over each end of the sound.
 const edge_frames = 2
 
+// A click is heard in at most this many frames.
+const click_frames = window_length / frame_step + 1
+
 // A stroke that opens the sound is at its sharpest within this many whole frames.
 const opening_frames = 4
 
@@ -132,6 +135,13 @@ fn opens_with_a_thud(sound: Sound, frames: [Spectrum], peaks: [Int]) -> Bool {
     or (later.get(later.size / 2) is some(usual) and opening >= power_ratio(-9.0) * usual)
 }
 
+// A ring that an editor has cut off ends in a click. Unlike a stroke, it leaves next to no sound.
+fn stops_at(frames: [Spectrum], at: Int) -> Bool {
+  before = frames.get(at - nearest_lookback) else return false
+  after = frames.get(at + click_frames) else return false
+  math.sum(after) < power_ratio(-20.0) * math.sum(before)
+}
+
 // Each attack is a sample of the sound, and comes after the one before.
 pub spec fn are_in_order(attacks: [Int], sound: Sound) -> Bool {
   every i in 0..attacks.size {
@@ -159,6 +169,7 @@ fn scan(sound: Sound) -> List<Int> {
 
     // The window spills over the end here, where a ring that's cut off sounds like a click.
     if at >= frames.size - edge_frames { continue }
+    if stops_at(frames, at) { continue }
     if change_point.find(sound, (at - 4) * step, (at + 3) * step) is some(sample) {
       found.push(max(sample, 0))  // The search reaches back into the silence before the sound.
     }

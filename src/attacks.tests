@@ -159,3 +159,9 @@ test "a soft slap that stops a hand's ring dead is still found" (step: u16, seed
   for at, edit sample in recorded.samples { sample += F32(ring.sample(at)) }
   expect find(recorded).attacks.size == 2
 }
+
+test "a ring that's silenced with only a faint click is one attack" {
+  var recorded = Studio { seed: 2499 }.record([Hit { time: 100ms, touch: :tone }])
+  silence_from(edit recorded, time_in_ring(8))
+  expect find(recorded).attacks == [1600]
+}
