@@ -111,3 +111,8 @@ test "copies of a stray stroke don't outvote the real examples" {
   expect flaws_across([stray, stray, stray, stray, Studio {}.record(drum.isolated(:bass, 3))])
     == [:unlike_others, :copied, :copied, :copied, none, none, none]
 }
+
+test "hiss isn't an example, even if the file opens with digital silence" {
+  hiss = Studio {}.record([])
+  expect flaws(Sound { ..hiss, samples: List.filled(2112, F32(0)) + hiss.samples }) == []
+}
