@@ -165,3 +165,22 @@ test "a ring that's silenced with only a faint click is one attack" {
   silence_from(edit recorded, time_in_ring(8))
   expect find(recorded).attacks == [1600]
 }
+
+test "silence at the start only delays the strokes, whatever noise follows it" (
+  silence: u16,
+  touch: Touch,
+  has_hum: Bool,
+) {
+  (first, hiss) = (each(0ms, 200ms), each(0.0, 0.003))
+  hits = [Hit { time: first, touch }, Hit { time: 500ms, touch: :slap }]
+  var recorded = Studio { hiss }.record(hits)
+  if has_hum {
+    for i, edit sample in recorded.samples { sample += F32(0.02 * (0.02 * F64(i)).cos()) }
+  }
+
+  recorded.samples = List.filled(silence, F32(0)) + recorded.samples
+  expect_found_in(recorded, hits.map(hit => Hit {
+    ..hit,
+    time: hit.time + recorded.time_of(silence),
+  }))
+}
