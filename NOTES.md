@@ -24,7 +24,7 @@
 - Hidden files and folders among the examples are ignored, so a name can't start with a dot. Other files that aren't `.wav` files in a stroke's folder are reported as skipped.
 - A name that has a control character or one that SVG forbids, or isn't UTF-8, is refused and not altered.
 - A sound that's 35 dB below the recording's firm strokes isn't listed.
-- A recording may start on a stroke. Noise or a ring that it starts with isn't one.
+- A recording may start on a stroke. Noise that it starts with isn't one, even after digital silence. Nor, usually, is a ring that it starts with.
 - The click of a ring that's cut off isn't listed, if the sound drops by 20 dB there.
 - An echo isn't listed. It's a copy of a stroke's waveform that comes at the same delay, from 12 to 200 ms, after most of a file's sharp strokes, and after at least three. It has at most 35% of the amplitude, and less after 43 ms, down to 7.5%. Anything else is a stroke.
 - An example is clipped if more than three of its samples, in any channel, are at full scale, or are cut off flat at that channel's own highest or lowest level. So turning it down afterward doesn't make it clean, as long as its file has eight samples that are cut off at that level.

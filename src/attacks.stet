@@ -126,7 +126,8 @@ fn opens_with_a_crack(frames: [Spectrum], noise: [F64]) -> Bool {
 // strokes if they never let the sound get quiet.
 fn opens_with_a_thud(sound: Sound, frames: [Spectrum], peaks: [Int]) -> Bool {
   totals = frames.map(frame => math.sum(frame))
-  levels = peaks.filter_map(at => totals[at..].first_items(merged_frames).max_by(total => total))
+  strokes = peaks.filter(at => not stops_at(frames, at))
+  levels = strokes.filter_map(at => totals[at..].first_items(merged_frames).max_by(total => total))
   [opening, ..] = levels else return false
   if sound.sample(0).powi(2) >= power_ratio(-20.0) * opening { return false }
 
@@ -135,8 +136,10 @@ fn opens_with_a_thud(sound: Sound, frames: [Spectrum], peaks: [Int]) -> Bool {
     or (later.get(later.size / 2) is some(usual) and opening >= power_ratio(-9.0) * usual)
 }
 
-// A ring that an editor has cut off ends in a click. Unlike a stroke, it leaves next to no sound.
+// A sound ends in a click if it's cut off, by an editor or the end of its file. Unlike a stroke,
+// that leaves next to nothing.
 fn stops_at(frames: [Spectrum], at: Int) -> Bool {
+  if at >= frames.size - edge_frames { return true }
   before = frames.get(at - nearest_lookback) else return false
   after = frames.get(at + click_frames) else return false
   math.sum(after) < power_ratio(-20.0) * math.sum(before)
@@ -154,12 +157,19 @@ fn scan(sound: Sound) -> List<Int> {
 
   analyzer = Analyzer(sound, window_length, spectrum.band_count(sound.rate))
   step = sound.samples_in(frame_step)
-  frames = parallel.filled_by(sound.samples.size / step, at => analyzer.spectrum_at(at * step))
+
+  // The sound opens after any digital silence, which would make the room's noise seem to rise.
+  first_change = sound.samples.find_where(sample => sample != sound.samples[0]) else return []
+  start = first_change - 1
+  frames = parallel.filled_by((sound.samples.size - start) / step, at => {
+    analyzer.spectrum_at(start + at * step)
+  })
+
   noise = noise_levels(frames)
   peaks = attack_frames(frames, noise)
   var found = List<Int>()
   for i, at in peaks {
-    invariant every sample in found { i > 0 and sample < (peaks[i - 1] + 3) * step }
+    invariant every sample in found { i > 0 and sample < start + (peaks[i - 1] + 3) * step }
 
     // Whatever a sound opens with rises out of nothing, even if it's only noise or a ring.
     if at < nearest_lookback
@@ -167,10 +177,8 @@ fn scan(sound: Sound) -> List<Int> {
       continue
     }
 
-    // The window spills over the end here, where a ring that's cut off sounds like a click.
-    if at >= frames.size - edge_frames { continue }
     if stops_at(frames, at) { continue }
-    if change_point.find(sound, (at - 4) * step, (at + 3) * step) is some(sample) {
+    if change_point.find(sound, start + (at - 4) * step, start + (at + 3) * step) is some(sample) {
       found.push(max(sample, 0))  // The search reaches back into the silence before the sound.
     }
   }

@@ -184,3 +184,8 @@ test "silence at the start only delays the strokes, whatever noise follows it" (
     time: hit.time + recorded.time_of(silence),
   }))
 }
+
+test "hum that cuts in after a few silent samples isn't a stroke" {
+  samples = List.filled(10, F32(0)) + List.filled_by(8000, i => F32(0.02 * (0.02 * F64(i)).cos()))
+  expect find(Sound { rate: 16_000, samples }).attacks == []
+}
