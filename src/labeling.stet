@@ -31,6 +31,13 @@ spec fn uses_her_names(judged: Verdict, learned: Kit) -> Bool {
 fn verdict_on(learned: Kit, evidence: Evidence) -> Verdict {
   claim uses_her_names(result, learned)
 
+  // Only `judge` gives names, and it's shown every type.
+  claim if result is not :unmatched { verdict.judge returned result }
+  claim before verdict.judge(matches) {
+    matches.size == learned.types.size
+      and every k, one in matches { one.name == learned.types[k].name }
+  }
+
   least_misfit = evidence.closest().misfit
   if 100.0 * least_misfit >= F64(verdict.close_fit) * evidence.misfit_of_no_stroke {
     return :unmatched

@@ -31,7 +31,11 @@ fn file_name(path: Str) -> Str { path.cut_last('/').1 else path }
 
 fn run(options: Options) {
   // Labeling never begins unless every type was accepted.
-  claim before labeling.label(_, _) { kit.learn returned _ }
+  claim before kit.learn(judged) {
+    inputs.read_examples returned inputs.ExampleFolder { sets: judged, .. }
+  }
+
+  claim before labeling.label(accepted, _) { kit.learn returned accepted }
 
   // What's listed, summarized and drawn is the strokes as they were labeled, whatever her marks
   // say.
