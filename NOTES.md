@@ -7,6 +7,10 @@
 - How does she mark repetitions? Here, with a text file of times.
 - Does she have one name for a flam? Here, a type is a single attack, so a flam is listed as two strokes and isn't a clean example. A hand and the stick that land together are one stroke, which is uncertain if they're about as strong.
 - Should a stroke in the 60 ms before a closing mark count, when the marks are single times? Here it doesn't, since it's taken for a final downbeat. It does count if she writes a start and an end on the last line.
+- Should a sound that matches no type count in the summary? Here it does, as uncertain, so a live room's reflections can add places. Leaving it out would also drop any stroke that she gave no examples of.
+- Should a stroke at the very start of a recording be listed? Here it is, though a ring that's cut into can look the same. Never listing one would lose the first stroke of a tightly trimmed file.
+- Does she record with a microphone at each end of the drum? Here channels are averaged, so two of opposite polarity cancel. The alternative is to use only the louder one.
+- Should an example that's far fainter than those in her other files count? Here it does, since files may be recorded at different levels.
 
 ## Rules that must always hold
 1. A stroke is listed at the time I played it. Nothing moves it toward a grid or toward my marks.
@@ -20,8 +24,9 @@
 ## Other rules
 - Audio is WAV, with integer or floating-point samples, from 8 to 768 kHz. Channels are averaged, and files needn't share a rate. A damaged or truncated file stops the run, and so does one with more sound than its header counts.
 - An example is set aside if it's clipped, is within 250 ms of another stroke, peaks less than 20 dB above the sound before it, is cut off in its first quarter second while still ringing, is 25 dB fainter than another in its file, is a copy of an earlier clean example of its type, or is unlike the type's other examples.
-- A copy is the same recorded stroke, even if it's been trimmed, turned up or down, or saved with fewer bits. The first one counts.
-- Hidden files and folders among the examples are ignored, so a name can't start with a dot. Other files that aren't `.wav` files in a stroke's folder are reported as skipped.
+- A copy is the same recorded stroke, even if it's been trimmed, turned up or down, or saved again with 16 bits. The first one counts. A copy with much more noise, as one in 8 bits has, may pass for another stroke.
+- A sound that follows an example within 250 ms, and is 15 dB fainter, is taken for its echo and doesn't spoil it.
+- Hidden files and folders among the examples are ignored, so a name can't start with a dot. Other files that aren't `.wav` files in a stroke's folder are reported as skipped. A link that leads out of the examples' folder stops the run.
 - A name that has a control character or one that SVG forbids, or isn't UTF-8, is refused and not altered.
 - A sound that's 35 dB below the recording's firm strokes isn't listed.
 - A recording may start on a stroke. Noise that it starts with isn't one, even after digital silence. Nor, usually, is a ring that it starts with.

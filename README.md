@@ -36,9 +36,9 @@ which were set aside and why.
 
 **Marks** are optional. Write the time at which each repetition starts on a line of its own, as `4.25`
 or `1:04.25`, and then the time at which the last one ends. If you pause between repetitions, write
-a start and an end on each line. Audacity's exported labels work as they are. Placement is measured
-from your marks, so a mark that's off shows up as spread. To avoid that, copy each repetition's first
-time from the list of strokes.
+a start and an end on each line, as `4.25 6.5`. Audacity's exported labels work as they are.
+Placement is measured from your marks, so a mark that's off shows up as spread. To avoid that, copy
+each repetition's first time from the list of strokes.
 
 | In the report | It means |
 |-|-|
@@ -67,9 +67,9 @@ Each proof covers the runs that finish. That the program never crashes is only t
 |-|-|-|
 | Times | Each attack that's found becomes one stroke, at its own sample's time to the microsecond. Strokes are in order, and no two share a time. The list, the summary and the chart are given those strokes unchanged, whatever your marks say. | That an attack is found where you played, and nowhere else. Printing and drawing its time. |
 | Names | Learning and labeling pass your names on unchanged. | Reading them, and writing them in the report, a refusal and the chart. |
-| Uncertain strokes | Given the types' scores, a stroke is uncertain between types exactly when two or more come close to the best, and gets one name only if no other type fits as well. A place counts under each name just the strokes that were given it outright, and its average gets one name only if most of its strokes have it. | The scores, and how a verdict is printed and drawn. |
-| Examples | They're refused exactly when there's no type, or a type has fewer than three that were judged clean, and then labeling never begins. No two of a type's clean examples have identical spectra. | Judging an example, which includes noticing a copy that was trimmed or turned down. |
-| The summary | Repetitions never overlap. With any marks, each stroke of a repetition is in exactly one place, no other stroke is in any, and no place has two from one repetition. | Reading your marks, which place a stroke joins, and the printed figures. Those are compared with ones that are worked out separately, on generated playing with pauses. |
+| Uncertain strokes | Given the types' scores, a stroke that matches any type is uncertain between types exactly when two or more come close to the best, and gets one name only if no other type fits as well. A place counts under each name just the strokes that were given it outright, and its average gets one name only if most of its strokes have it. | The scores, whether a sound matches any type, that each stroke gets its own verdict, and how a verdict is printed and drawn. |
+| Examples | They're refused exactly when there's no type, or a type has fewer than three that were judged clean, and then labeling never begins. No two of a type's clean examples have identical spectra. | Judging an example, which includes noticing clipping, or a copy that was trimmed or turned down. Finding every type's folder. |
+| The summary | Repetitions never overlap. A repetition has the strokes from 60 ms before its start. Each but the last keeps them up to its end, or to 60 ms before the next starts if that's sooner. Each of those strokes is in exactly one place, no other stroke is in any, and no place has two from one repetition. | Reading your marks, whether the last repetition keeps its final 60 ms, which place a stroke joins, and the printed figures. Those are compared with ones that are worked out separately, on generated playing with pauses. |
 | Your files | Saving the chart is the only way that a file is changed, and it follows a check that it replaces nothing but an SVG or an empty file. | That check. The limit to the `--chart` file is enforced at run time. |
 
 Everything else is only tested, including the factorization, the strengths, and that a ring, an echo
@@ -77,8 +77,12 @@ or a clipped peak isn't listed as a stroke.
 
 **All of the test audio is synthetic: the program hasn't heard a real sabar.** In the tests, times
 are right to within 2 ms, and a sharp stroke's to within a quarter of one. These limits are known:
-- A soft stroke in noise, or within about 30 ms of a louder one, can be missed. A dull one that's
-  barely above the noise can be listed several milliseconds off.
-- Extra strokes can still be listed in a very live room, after an echo that's loud or muffled, when
-  there are both echoes and clipping, or with peaks of more than about five times full scale.
-- A recording that starts just after a stroke can list that stroke at time 0.
+- A soft stroke can be missed in noise, in a very live room, or within about 50 ms of a louder one.
+  If it's a tenth as strong, that can be 200 ms. A dull one that's barely above the noise can be
+  listed several milliseconds off.
+- Extra strokes can still be listed in a live room, after an echo that's loud or muffled, when there
+  are both echoes and clipping, with peaks of more than about five times full scale, or in an 8-bit
+  file. Most are marked uncertain, but they do count in the summary. In a live room they can also get
+  good examples set aside, so put the microphone close to the drum.
+- A recording that starts partway through a stroke or its ring can list that stroke at time 0.
+- Clipping may not be noticed if the file was resampled or compressed afterward.
