@@ -5,6 +5,7 @@ import random { Rng }
 import ./examples { ExampleSet }
 import ./kit { Kit }
 import ./sound { SampleRate, Sound }
+import ./spectrum
 
 const mode_hertz = [95.0, 240.0, 385.0, 520.0, 690.0, 910.0, 1270.0]
 
@@ -71,6 +72,25 @@ pub fn with_echoes(dry: Sound, gain: F64) -> Sound {
   for (delay, share) in [(23ms, 1.0), (41ms, -0.7), (67ms, 0.5), (131ms, 0.25)] {
     lag = dry.samples_in(delay)
     for i, edit sample in heard.samples { sample += F32(gain * share * dry.sample(i - lag)) }
+  }
+
+  heard
+}
+
+// Reverberation is noise that starts `late`, dies by 60 dB in 0.6 s, and has `decibels` more energy
+// in all than the direct sound.
+pub data Hall { late: Duration = 25ms, decibels: F64 = -6.0, seed: u64 = 0 }
+
+pub fn Hall.around(self, dry: Sound) -> Sound {
+  size = dry.samples_in(600ms)
+  var rng = random.new(@seed), backward = List<F64>()
+  for age in reverse 0..size { backward.push(rng.normal() * F64(0.001).pow(F64(age) / F64(size))) }
+  gain = (spectrum.power_ratio(@decibels) / math.dot(backward, backward)).sqrt()
+
+  past = dry.excerpt(1 - size - dry.samples_in(@late), dry.samples.size)
+  var heard = copy dry
+  for at, edit sample in heard.samples {
+    sample += F32(gain * math.dot(backward, past[at..][..size]))
   }
 
   heard

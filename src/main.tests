@@ -71,6 +71,33 @@ test "a type with too few clean examples is refused before any labeling" with sc
   })
 }
 
+test "examples in a hall are each found once, and are clean" with scenarios {
+  with_examples(() => {
+    for seed in 1..=3 {
+      dry = Studio { seed: u64(seed), rate: 10_000 }.record([Hit { time: 20ms, touch: :slap }])
+      write_file("kit/pax/{seed}.wav", encoded(drum.Hall { late: 40ms }.around(dry)))
+    }
+
+    expect run_command("kit") == CommandResult { stdout: examples_report + "      3      3  pax\n" }
+  })
+}
+
+test "a second stroke that's as strong spoils an example, even after 50 ms" with scenarios {
+  with_examples(() => {
+    write_file("kit/pax/a.wav", wav_file(isolated(:slap, 3) + [Hit { time: 150ms, touch: :slap }]))
+    expect run_command("kit") == CommandResult {
+      exit_code: 1,
+      stdout: examples_report + """
+              4      2  pax
+          Set aside pax/a.wav at 0.100 s: another stroke comes within a quarter of a second.
+          Set aside pax/a.wav at 0.150 s: another stroke comes within a quarter of a second.
+
+        """,
+      stderr: "sabar: too few clean examples of pax: each type needs 3\n",
+    }
+  })
+}
+
 test "one stroke that's copied into three files is refused" with scenarios {
   with_examples(() => {
     for file in ["a", "b", "c"] {
