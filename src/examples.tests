@@ -70,6 +70,52 @@ test "strokes in a room with echoes are clean" {
   expect flaws(heard) == [none, none, none, none]
 }
 
+test "any stroke in a hall is one clean example" (touch: Touch, seed: u64, hall_seed: u64) {
+  (late, decibels) = each((25ms, -6.0), (40ms, -12.0))
+  dry = Studio { seed, rate: 8000 }.record([Hit { time: 20ms, touch }])
+  expect flaws(drum.Hall { late, decibels, seed: hall_seed }.around(dry)) == [none]
+}
+
+// Each later stroke is the first one again, at a delay and a gain, so that its strength is exact.
+fn repeated(studio: Studio, touch: Touch, later: [(Duration, F64)]) -> Sound {
+  one = studio.record([Hit { time: 100ms, touch }])
+  var recorded = copy one
+  for (delay, gain) in later {
+    lag = one.samples_in(delay)
+    for i, edit sample in recorded.samples { sample += F32(gain * one.sample(i - lag)) }
+  }
+
+  recorded
+}
+
+// In steps this fine, a second stroke meets the first one's ring in every phase.
+type GapMicros = Int where 30_000 <= it <= 78_000
+
+test "a weak second stroke belongs to the first, and a strong one doesn't, whatever the ring does" (
+  touch: Touch,
+  seed: u64,
+  gap: GapMicros,
+) {
+  expect flaws(repeated(Studio { seed }, touch, [(1us * gap, 0.3)])) == [none]
+
+  // A stroke this soon after another can be missed altogether.
+  flam = repeated(Studio { seed }, touch, [(1us * gap, each(0.7, 1.0))])
+  if attacks.find(flam).attacks.size > 1 { expect flaws(flam) == [:crowded, :crowded] }
+}
+
+test "a sound belongs to a stroke only under 80 ms after it, and under half as strong" {
+  studio = Studio { rate: each(8000, 44_100, 96_000) }
+  expect flaws(repeated(studio, :slap, [(79ms, 0.47)])) == [none]
+  expect flaws(repeated(studio, :slap, [(79ms, 0.53)])) == [:crowded, :crowded]
+  expect flaws(repeated(studio, :slap, [(80ms, 0.47)])) == [:crowded, :crowded]
+}
+
+test "the 80 ms run from the stroke, whatever comes between" {
+  expect flaws(repeated(Studio {}, :stick, [(35ms, 0.35), (70ms, 0.35)])) == [none]
+  expect flaws(repeated(Studio {}, :stick, [(60ms, 0.35), (120ms, 0.35)])) == [:crowded, :crowded]
+  expect flaws(repeated(Studio {}, :stick, [(35ms, 0.6), (70ms, 0.4)])) == [:crowded, :crowded]
+}
+
 fn flaws_across(sounds: [Sound]) -> List<Flaw?> {
   takes = sounds.map(recorded => Take { file: "a.wav", sound: recorded })
   review("gin", takes).examples.map(example => example.flaw)
