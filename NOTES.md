@@ -25,6 +25,7 @@
 - Audio is WAV, with integer or floating-point samples, from 8 to 768 kHz. Channels are averaged, and files needn't share a rate. A damaged or truncated file stops the run, and so does one with more sound than its header counts.
 - An example is set aside if it's clipped, is within 250 ms of another stroke, peaks less than 20 dB above the sound before it, is cut off in its first quarter second while still ringing, is 25 dB fainter than another in its file, is a copy of an earlier clean example of its type, or is unlike the type's other examples.
 - A copy is the same recorded stroke, even if it's been trimmed, turned up or down, or saved again with 16 bits. The first one counts. A copy with much more noise, as one in 8 bits has, may pass for another stroke.
+- Among examples, a sound less than 80 ms after a stroke belongs to that stroke if its attack is under half as strong. It isn't counted as found, and doesn't spoil the example. An attack's strength is the amplitude of its first 10 ms, without the ring beneath it.
 - A sound that follows an example within 250 ms, and is 15 dB fainter, is taken for its echo and doesn't spoil it.
 - Hidden files and folders among the examples are ignored, so a name can't start with a dot. Other files that aren't `.wav` files in a stroke's folder are reported as skipped. A link that leads out of the examples' folder stops the run.
 - A name that has a control character or one that SVG forbids, or isn't UTF-8, is refused and not altered.

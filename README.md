@@ -82,7 +82,9 @@ are right to within 2 ms, and a sharp stroke's to within a quarter of one. These
   listed several milliseconds off.
 - Extra strokes can still be listed in a live room, after an echo that's loud or muffled, when there
   are both echoes and clipping, with peaks of more than about five times full scale, or in an 8-bit
-  file. Most are marked uncertain, but they do count in the summary. In a live room they can also get
-  good examples set aside, so put the microphone close to the drum.
+  file. Most are marked uncertain, but they do count in the summary.
+- Among examples, a sound less than 80 ms after a stroke, and under half as strong, is part of that
+  stroke, even if you played it. One that's close to half can go either way. A later or stronger
+  reflection can still get a good example set aside, so put the microphone close to the drum.
 - A recording that starts partway through a stroke or its ring can list that stroke at time 0.
 - Clipping may not be noticed if the file was resampled or compressed afterward.
