@@ -65,6 +65,16 @@ pub fn Studio.record(self, hits: [Hit]) -> Sound {
   recorded
 }
 
+// Adds a short, soft tone that's like no stroke.
+pub fn add_beep(edit recorded: Sound, time: Duration, level: F64 = 0.05) {
+  start = recorded.samples_in(time)
+  rate = F64(recorded.rate)
+  for i, edit sample in recorded.samples[start..] {
+    age = F64(i) / rate
+    sample += F32(level * (-(age / 0.1).powi(4)).exp() * (tau * 3000.0 * age).sin())
+  }
+}
+
 // Returns the sound as it's heard among four walls. The first echo comes back after 23 ms, at this
 // fraction of the amplitude.
 pub fn with_echoes(dry: Sound, gain: F64) -> Sound {

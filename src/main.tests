@@ -262,6 +262,44 @@ test "placement is summarized, and marks leave the strokes as they were" with sc
   })
 }
 
+test "a sound of no type is the room just after a stroke, and uncertain later" with scenarios {
+  with_examples(() => {
+    var recorded = Studio {}.record([100ms, 600ms].map(time => Hit { time, touch: :bass }))
+    for time in [170ms, 900ms] { drum.add_beep(edit recorded, time) }
+    write_file("phrase.wav", encoded(recorded))
+    write_file("marks.txt", "0.1\n0.6\n1.1\n")
+    expect run_command("kit phrase.wav --marks marks.txt") == CommandResult {
+      stdout: examples_report + """
+
+        Strokes: 3, with 1 uncertain, and 1 sound taken for the room
+          time (s)  strength  stroke
+             0.100        96  gin
+             0.170         -  (taken for the room)
+             0.600       100  gin
+             0.900        15  (uncertain: matches no type)
+
+        Repetitions: 2, with 0 strokes outside them
+          number  start (s)  length (s)  strokes
+               1      0.100       0.500  1
+               2      0.600       0.500  2
+
+        Placement
+          place (%)  after mark (ms)  spread (ms)  strength  played  stroke
+                0.0                0            0        98     2/2  gin ×2
+               60.0              300            -        15     1/2  (uncertain) ×1
+
+        """,
+    }
+
+    for options in ["--chart c.svg", "--chart c.svg --marks marks.txt"] {
+      expect run_command("kit phrase.wav {options}").exit_code == 0
+      expect read_file("c.svg") is some(svg)
+        and svg.contains("at 0.900 s")
+        and not svg.contains("at 0.170 s")
+    }
+  })
+}
+
 test "a mistake in the marks stops the run before labeling" with scenarios {
   with_examples(() => {
     write_practice()
