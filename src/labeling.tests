@@ -1,4 +1,5 @@
 import ./drum { Hit, Studio, Touch, example_set }
+import ./report
 
 // A bass stroke has little but the low modes, so while they still ring it may rightly be uncertain.
 fn is_masked(hit: Hit, earlier: [Hit]) -> Bool {
@@ -79,6 +80,33 @@ test "a beep isn't given a name, even if there's only one to give" {
   for i in 2000..recording.samples.size { recording.samples[i] += F32(0.1 * (0.8 * F64(i)).sin()) }
   strokes = label(bass_only(), recording)
   expect strokes.map(stroke => stroke.verdict) == [:unmatched]
+}
+
+type GapMs = Int where 30 <= it <= 130
+type Sequel = soft_beep | loud_beep | reverberation
+
+test "whatever follows a stroke, just the early sounds of no type are the room" (
+  touch: Touch,
+  seed: u64,
+  gap: GapMs,
+) {
+  var recording = Studio { seed, rate: 8000 }.record([Hit { time: 100ms, touch }])
+  match each(Sequel.all) {
+    :soft_beep => drum.add_beep(edit recording, 100ms + 1ms * gap)
+    :loud_beep => drum.add_beep(edit recording, 100ms + 1ms * gap, 0.8)
+    :reverberation => recording = drum.Hall { late: 1ms * gap }.around(recording)
+  }
+
+  printed = report.of_strokes(label(kit.learn([example_set("gin", touch, 3)]), recording))
+  rows = printed.lines()[2..]
+  var room_end = 0s
+  for i, attack in attacks.find(recording).attacks {
+    (time, is_matched) = (recording.time_of(attack), rows[i].contains("gin"))
+    expect rows[i].ends_with("-  (taken for the room)") == (not is_matched and time < room_end)
+    if is_matched { room_end = time + 80ms }
+  }
+
+  expect rows.any(row => row.contains(" 100 "))
 }
 
 test "any samples at all give strokes in order, inside the recording" (

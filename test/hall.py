@@ -59,10 +59,23 @@ def report(*arguments):
     return [[line.split() for line in section.splitlines()[2:]] for section in printed.split("\n\n")]
 
 
-demo.write_session(pathlib.Path("."), 1)
+REPETITIONS = 25
+
+played = demo.write_session(pathlib.Path("."), REPETITIONS)
 for hall in HALLS:
     response = impulse_response(*hall)
     for name in demo.STROKES:
         copy_into_hall(f"examples/{name}/take.wav", response)
     [examples] = report("hall/examples")
     assert examples == [["4", "4", name] for name in sorted(demo.STROKES)], (hall, examples)
+
+    copy_into_hall("phrase.wav", response)
+    _, lines, _, places = report("examples", "hall/phrase.wav", "--marks", "marks.txt")
+    strokes = [row for row in lines if row[1:] != "- (taken for the room)".split()]
+    for time, name in played:
+        assert any(abs(float(row[0]) - time) <= 0.002 and name in row for row in strokes), (hall, time)
+
+    # A few reflections still get through, but none is a usual part of the phrase.
+    counts = [int(row[4].split("/")[0]) for row in places]
+    assert sum(counts) == len(strokes) <= 1.05 * len(played), (hall, counts)
+    assert [n for n in counts if 2 * n >= REPETITIONS] == [REPETITIONS] * len(demo.PHRASE), (hall, counts)
