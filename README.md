@@ -42,9 +42,10 @@ each repetition's first time from the list of strokes.
 
 | In the report | It means |
 |-|-|
-| strength | The stroke's amplitude without what rings under it. The recording's strongest is 100. |
+| strength | The stroke's amplitude without what rings under it. The strongest stroke is 100. |
 | `pin / gin (uncertain)` | These types match about equally. The closest is first. |
 | `(uncertain: matches no type)` | Something was heard, but it's like none of your examples. |
+| `(taken for the room)` | It's like none of your examples, and comes less than 80 ms after a stroke that matches one or more. It has no strength, and isn't counted as a stroke, summarized or drawn. |
 | place | How far through the repetition the stroke falls, on average. |
 | spread | The standard deviation of its timing, after allowing for each repetition's length. |
 | played | How many repetitions have a stroke there. |
@@ -65,10 +66,11 @@ Each proof covers the runs that finish. That the program never crashes is only t
 
 | About | Proved | Only tested |
 |-|-|-|
-| Times | Each attack that's found becomes one stroke, at its own sample's time to the microsecond. Strokes are in order, and no two share a time. The list, the summary and the chart are given those strokes unchanged, whatever your marks say. | That an attack is found where you played, and nowhere else. Printing and drawing its time. |
+| Times | Each attack that's found becomes one line of the list, at its own sample's time to the microsecond. Lines are in order, and no two share a time. The list is given them all unchanged, and the summary and the chart all but the room's, whatever your marks say. | That an attack is found where you played, and nowhere else. Printing and drawing its time. |
 | Names | Learning and labeling pass your names on unchanged. | Reading them, and writing them in the report, a refusal and the chart. |
 | Uncertain strokes | Given the types' scores, a stroke that matches any type is uncertain between types exactly when two or more come close to the best, and gets one name only if no other type fits as well. A place counts under each name just the strokes that were given it outright, and its average gets one name only if most of its strokes have it. | The scores, whether a sound matches any type, that each stroke gets its own verdict, and how a verdict is printed and drawn. |
-| Examples | They're refused exactly when there's no type, or a type has fewer than three that were judged clean, and then labeling never begins. No two of a type's clean examples have identical spectra. | Judging an example, which includes noticing clipping, or a copy that was trimmed or turned down. Finding every type's folder. |
+| The room | Given which sounds match a type, one that does is never taken for the room. One that doesn't is taken for it exactly when it's less than 80 ms after one that does. The counts at the places, outside the repetitions and for the room add up to the list's lines. | Whether a sound matches a type, that the room never sets the strength of 100, and printing those counts. |
+| Examples | They're refused exactly when there's no type, or a type has fewer than three that were judged clean, and then labeling never begins. No two of a type's clean examples have identical spectra. | Judging an example, which includes noticing clipping, its own reflections, or a copy that was trimmed or turned down. Finding every type's folder. |
 | The summary | Repetitions never overlap. A repetition has the strokes from 60 ms before its start. Each but the last keeps them up to its end, or to 60 ms before the next starts if that's sooner. Each of those strokes is in exactly one place, no other stroke is in any, and no place has two from one repetition. | Reading your marks, whether the last repetition keeps its final 60 ms, which place a stroke joins, and the printed figures. Those are compared with ones that are worked out separately, on generated playing with pauses. |
 | Your files | Saving the chart is the only way that a file is changed, and it follows a check that it replaces nothing but an SVG or an empty file. | That check. The limit to the `--chart` file is enforced at run time. |
 
@@ -80,9 +82,14 @@ are right to within 2 ms, and a sharp stroke's to within a quarter of one. These
 - A soft stroke can be missed in noise, in a very live room, or within about 50 ms of a louder one.
   If it's a tenth as strong, that can be 200 ms. A dull one that's barely above the noise can be
   listed several milliseconds off.
-- Extra strokes can still be listed in a live room, after an echo that's loud or muffled, when there
-  are both echoes and clipping, with peaks of more than about five times full scale, or in an 8-bit
-  file. Most are marked uncertain, but they do count in the summary.
+- Some of a room's reflections still get through as strokes: those that match one of your types, come
+  80 ms or more after the stroke, or follow a stroke that matches no type. In synthetic halls there
+  were usually none, and at worst 12 on 150 strokes.
+- A real stroke less than 80 ms after another can be taken for the room, if you gave no examples of
+  it, or the first one's ring keeps it from matching them. It's then only in the list.
+- Extra strokes can also be listed after an echo that's loud or muffled, when there are both echoes
+  and clipping, with peaks of more than about five times full scale, or in an 8-bit file. Most are
+  marked uncertain, but they do count in the summary.
 - Among examples, a sound less than 80 ms after a stroke, and under half as strong, is part of that
   stroke, even if you played it. One that's close to half can go either way. A later or stronger
   reflection can still get a good example set aside, so put the microphone close to the drum.

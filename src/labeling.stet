@@ -11,6 +11,25 @@ import ./verdict { Match, Percent, Verdict }
 // `strength` is the stroke's amplitude, as a percentage of the strongest stroke's.
 pub data Stroke { time: Duration, verdict: Verdict, strength: Percent }
 
+// A line of the list. A sound that's taken for the room isn't a stroke, so it has only a time.
+pub type Line = stroke(Stroke) | room(Duration)
+
+pub fn Line.time(self) -> Duration {
+  match self {
+    :stroke(stroke) => stroke.time
+    :room(time) => time
+  }
+}
+
+pub fn strokes_in(lines: [Line]) -> List<Stroke> {
+  claim result.map(stroke => Line.stroke(stroke)) == lines.filter(line => line is not :room(_))
+
+  lines.filter_map(line => if line is :stroke(stroke) { stroke } else { none })
+}
+
+// A sound that matches no type is taken for the room, if it's this soon after one that does.
+const reflection_time = 80ms
+
 fn percent(part: F64, whole: F64) -> Percent {
   if part == 0.0 { return 0 }
   (100.0 * part / whole).round().to_int(0, 100) else panic("a part is between 0 and its whole")
@@ -58,25 +77,79 @@ fn weigh_all(learned: Kit, recording: Sound, times: [Duration]) -> List<Evidence
   parallel.filled_by(times.size, index => separation.weigh(learned, analyzer, times, index))
 }
 
-pub fn label(learned: Kit, recording: Sound) -> List<Stroke> {
-  // There's one stroke for each attack, at the time of the attack's own sample.
-  claim result.size == attacks.find(recording).attacks.size
-  claim every i in 0..result.size {
-    sound.is_time_of(result[i].time, attacks.find(recording).attacks[i], recording.rate)
+// What was heard at one attack.
+type Heard { time: Duration, verdict: Verdict, amplitude: F64 }
+
+spec fn are_in_order(heard: [Heard]) -> Bool {
+  every later in 0..heard.size {
+    every earlier in 0..later { heard[earlier].time < heard[later].time }
+  }
+}
+
+fn is_room(heard: [Heard], index: Int) -> Bool {
+  if heard[index].verdict is not :unmatched { return false }
+  for earlier in reverse 0..index {
+    if heard[index].time - heard[earlier].time >= reflection_time { break }
+    if heard[earlier].verdict is not :unmatched { return true }
   }
 
-  // No two strokes share a time, and they're in order.
-  claim every i in 1..result.size { result[i - 1].time < result[i].time }
+  false
+}
 
-  claim every stroke in result { uses_her_names(stroke.verdict, learned) }
+fn lines_for(heard: [Heard]) -> List<Line> {
+  proved require are_in_order(heard)
+
+  // Each sound keeps its time, and its verdict too unless it matches no type.
+  claim result.size == heard.size
+  claim every i, one in heard {
+    result[i].time() == one.time
+      and one.verdict == if result[i] is :stroke(stroke) { stroke.verdict } else { :unmatched }
+  }
+
+  // One that matches no type is the room exactly when it's less than 80 ms after one that does.
+  claim every i, one in heard {
+    if one.verdict is :unmatched {
+      (result[i] is :room(_)) == any other in heard {
+        other.verdict is not :unmatched and 0s < one.time - other.time < 80ms
+      }
+    }
+  }
+
+  var strongest = 0.0
+  for i, one in heard {
+    if not is_room(heard, i) { strongest = max(strongest, one.amplitude) }
+  }
+
+  List.filled_by(heard.size, i => {
+    Heard { time, verdict, amplitude } = heard[i]
+    if is_room(heard, i) { return Line.room(time) }
+    :stroke(Stroke { time, verdict, strength: percent(amplitude, strongest) })
+  })
+}
+
+pub fn label(learned: Kit, recording: Sound) -> List<Line> {
+  // There's one line for each attack, at the time of the attack's own sample.
+  claim result.size == attacks.find(recording).attacks.size
+  claim every i in 0..result.size {
+    sound.is_time_of(result[i].time(), attacks.find(recording).attacks[i], recording.rate)
+  }
+
+  // No two lines share a time, and they're in order.
+  claim every i in 1..result.size { result[i - 1].time() < result[i].time() }
+
+  claim every line in result {
+    if line is :stroke(stroke) { uses_her_names(stroke.verdict, learned) }
+  }
+
+  // Nothing else takes a sound for the room.
+  claim lines_for returned result
 
   found = attacks.find(recording)
   times = found.attacks.map(attack => recording.time_of(attack))
   evidence = weigh_all(learned, found.dry else recording, times)
-  strongest = largest(evidence.map(one => one.closest().amplitude))
-  List.filled_by(times.size, i => Stroke {
+  lines_for(List.filled_by(times.size, i => Heard {
     time: times[i],
     verdict: verdict_on(learned, evidence[i]),
-    strength: percent(evidence[i].closest().amplitude, strongest),
-  })
+    amplitude: evidence[i].closest().amplitude,
+  }))
 }

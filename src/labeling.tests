@@ -7,11 +7,17 @@ fn is_masked(hit: Hit, earlier: [Hit]) -> Bool {
     and earlier.any(other => other.touch is :bass | :tone and hit.time - other.time < 200ms)
 }
 
+fn only_strokes(lines: [Line]) -> List<Stroke> {
+  expect lines.all(line => line is :stroke(_))
+  strokes_in(lines)
+}
+
 fn expect_labeled(learned: Kit, studio: Studio, hits: [Hit]) {
   expect_played(label(learned, studio.record(hits)), hits)
 }
 
-fn expect_played(strokes: [Stroke], hits: [Hit]) {
+fn expect_played(lines: [Line], hits: [Hit]) {
+  strokes = only_strokes(lines)
   expect strokes.size == hits.size
   for i, hit in hits {
     expect (strokes[i].time - hit.time).abs() <= 2ms
@@ -47,7 +53,7 @@ test "both strokes of a flam are named" {
 
 test "strength follows how hard she played" {
   hits = [Hit { time: 100ms, touch: :tone }, Hit { time: 700ms, touch: :tone, force: 0.3 }]
-  strokes = label(drum.whole_kit(), Studio {}.record(hits))
+  strokes = only_strokes(label(drum.whole_kit(), Studio {}.record(hits)))
   expect strokes[0].strength == 100 and 22 <= strokes[1].strength <= 38
 }
 
@@ -60,15 +66,15 @@ test "a sound that she has given two names is uncertain, and the others aren't" 
   ])
 
   hits = drum.isolated(touch, 4) + [Hit { time: 2.5s, touch: :stick }]
-  names =
-    label(learned, Studio {}.record(hits)).map(stroke => stroke.verdict.names().sorted().join(" "))
+  strokes = only_strokes(label(learned, Studio {}.record(hits)))
+  names = strokes.map(stroke => stroke.verdict.names().sorted().join(" "))
   expect names == ["one two", "one two", "one two", "one two", "tan"]
 }
 
 test "a stroke that's half one type and half another is uncertain" {
   hand = each(Touch.bass, Touch.tone, Touch.slap)
   hits = [Hit { time: 100ms, touch: hand }, Hit { time: 100ms, touch: :stick }]
-  strokes = label(drum.whole_kit(), Studio {}.record(hits))
+  strokes = only_strokes(label(drum.whole_kit(), Studio {}.record(hits)))
   expect strokes.size == 1
   expect Set.of(strokes[0].verdict.names()) == Set.of<Text>([hand.name, "stick"])
 }
@@ -78,7 +84,7 @@ fn bass_only() -> Kit { kit.learn([example_set("gin", :bass, 3)]) }
 test "a beep isn't given a name, even if there's only one to give" {
   var recording = Studio {}.record([])
   for i in 2000..recording.samples.size { recording.samples[i] += F32(0.1 * (0.8 * F64(i)).sin()) }
-  strokes = label(bass_only(), recording)
+  strokes = only_strokes(label(bass_only(), recording))
   expect strokes.map(stroke => stroke.verdict) == [:unmatched]
 }
 
@@ -118,7 +124,49 @@ test "any samples at all give strokes in order, inside the recording" (
     recording.samples[4 * Int(at)] = F32(level) * (if is_faint { 1e-40 } else { 1e28 })
   }
 
-  times = label(bass_only(), recording).map(stroke => stroke.time)
+  times = label(bass_only(), recording).map(line => line.time())
   expect times.all(time => 0s <= time < recording.length())
   for i in 1..times.size { expect times[i - 1] < times[i] }
+}
+
+// Sounds come in steps of 10 ms, so that many are exactly 80 ms apart.
+type Steps = Int where 1 <= it <= 9
+type Kind = sure | unsure | strange
+
+table verdict_for(kind: Kind) -> Verdict {
+  :sure    => :named("gin")
+  :unsure  => :uncertain(["gin", "tan"])
+  :strange => :unmatched
+}
+
+fn heard_from(sounds: [(Steps, Kind, u8)]) -> List<Heard> {
+  var heard = List<Heard>(), time = 0s
+  for (steps, kind, level) in sounds {
+    time += 10ms * steps
+    heard.push(Heard { time, verdict: verdict_for(kind), amplitude: F64(level) })
+  }
+
+  heard
+}
+
+test "the room lasts for under 80 ms from the stroke, and only a stroke of some type starts it" {
+  lines = lines_for(heard_from([
+    (1, :strange, 1),
+    (2, :strange, 1),
+    (2, each(Kind.sure, Kind.unsure), 1),
+    (3, :strange, 1),
+    (4, :strange, 1),
+    (1, :strange, 1),
+  ]))
+
+  expect lines.map(line => line is :room(_)) == [false, false, false, true, true, false]
+}
+
+test "the strokes and their strengths are the same without the room" (
+  sounds: List<(Steps, Kind, u8)>,
+) {
+  heard = heard_from(sounds)
+  lines = lines_for(heard)
+  dry = heard.filter(one => not lines.has(:room(one.time)))
+  expect strokes_in(lines) == only_strokes(lines_for(dry))
 }

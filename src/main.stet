@@ -40,14 +40,15 @@ fn run(options: Options) {
   // What's listed, summarized and drawn is the strokes as they were labeled, whatever her marks
   // say.
   claim before report.of_strokes(listed) { labeling.label returned listed }
-  claim before report.of_repetitions(counted, _) { labeling.label returned counted }
+  claim before labeling.strokes_in(listed) { labeling.label returned listed }
+  claim before report.of_repetitions(counted, _) { labeling.strokes_in returned counted }
   claim before placement.find_places(placed, marked) {
-    labeling.label returned placed and marks.are_in_order(marked)
+    labeling.strokes_in returned placed and marks.are_in_order(marked)
   }
 
   claim before report.of_places(summarized, _) { placement.find_places returned summarized }
   claim before chart.draw(_, _, drawn, _, averaged) {
-    labeling.label returned drawn and placement.find_places returned averaged
+    labeling.strokes_in returned drawn and placement.find_places returned averaged
   }
 
   found = inputs.read_examples(options.examples.path())
@@ -62,9 +63,10 @@ fn run(options: Options) {
     []
   }
 
-  strokes = labeling.label(learned, recording)
-  io.write_stdout("\n" + report.of_strokes(strokes))
+  lines = labeling.label(learned, recording)
+  io.write_stdout("\n" + report.of_strokes(lines))
 
+  strokes = labeling.strokes_in(lines)
   places = placement.find_places(strokes, repetitions)
   if not repetitions.is_empty() {
     io.write_stdout("\n" + report.of_repetitions(strokes, repetitions))

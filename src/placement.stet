@@ -133,6 +133,22 @@ pub proof fn each_stroke_is_counted_once(
   }
 }
 
+pub spec fn total_counted(places: [Place]) -> Int { places.sum(place => place.strokes.size) }
+
+pub spec fn total_played(strokes: [Stroke], repetitions: [Repetition]) -> Int {
+  repetitions.sum(one => strokes.count(stroke => belongs_to(stroke.time, one)))
+}
+
+pub proof fn repetitions_share_out_the_strokes(strokes: [Stroke], repetitions: [Repetition]) {
+  require marks.are_in_order(repetitions)
+  claim total_played(strokes, repetitions)
+    == strokes.count(stroke => repetitions.any(one => belongs_to(stroke.time, one)))
+
+  if repetitions.size > 0 {
+    repetitions_share_out_the_strokes(strokes, repetitions[..repetitions.size - 1])
+  }
+}
+
 // No place has two strokes from one repetition, or any from the repetition at `end` or later.
 spec fn has_one_from_each(place: Place, end: Int) -> Bool {
   every later in 0..place.strokes.size {
@@ -148,6 +164,7 @@ fn add_all(edit places: List<Place>, played: [Played], paired: [Int?], index: In
   proved require every one in played { one.index == index }
   proved require every place in places { has_one_from_each(place, index) }
   claim every place in places { has_one_from_each(place, index + 1) }
+  claim total_counted(places) == total_counted(old places) + played.size
   claim every stroke: Stroke {
     times_counted(stroke, places)
       == times_counted(stroke, old places) + played.count(one => one.stroke == stroke)
@@ -184,6 +201,7 @@ fn Place.absorb(edit self, other: Place) {
 
 // A stroke that's far from its place's first few strokes starts a second place. This rejoins them.
 fn rejoined(places: [Place]) -> List<Place> {
+  claim total_counted(result) == total_counted(places)
   claim every stroke: Stroke {
     times_counted(stroke, result) == times_counted(stroke, places)
   }
@@ -209,6 +227,7 @@ fn rejoined(places: [Place]) -> List<Place> {
 // Returns the places in order. The strokes have to be in order too.
 pub fn find_places(strokes: [Stroke], repetitions: [Repetition]) -> List<Place> {
   // Each stroke of a repetition is counted once, unchanged, and nothing else is.
+  claim total_counted(result) == total_played(strokes, repetitions)
   claim every stroke: Stroke {
     times_counted(stroke, result) == repetitions.sum(one => times_played(stroke, strokes, one))
   }

@@ -3,7 +3,7 @@ import printf
 import unicode
 import ./examples { ExampleSet }
 import ./kit
-import ./labeling { Stroke }
+import ./labeling { Line, Stroke }
 import ./marks { Repetition }
 import ./placement { Place }
 import ./verdict { Verdict }
@@ -63,31 +63,61 @@ pub fn describe(verdict: Verdict) -> Text {
   }
 }
 
-pub fn of_strokes(strokes: [Stroke]) -> Text {
-  if strokes.is_empty() { return "No strokes were heard.\n" }
+fn line_row(line: Line) -> Row {
+  time = seconds(line.time())
+  match line {
+    :stroke(stroke) => Row { figures: [time, "{stroke.strength}"], last: describe(stroke.verdict) }
+    :room(_) => Row { figures: [time, "-"], last: "(taken for the room)" }
+  }
+}
 
+fn room_count(lines: [Line]) -> Int { lines.count(line => line is :room(_)) }
+
+pub fn of_strokes(lines: [Line]) -> Text {
+  if lines.is_empty() { return "No strokes were heard.\n" }
+
+  strokes = labeling.strokes_in(lines)
   uncertain = strokes.count(stroke => stroke.verdict is not :named(_))
-  "Strokes: {strokes.size}, with {uncertain} uncertain\n"
-    + tabulate(
-      Row { figures: ["time (s)", "strength"], last: "stroke" },
-      strokes.map(stroke => Row {
-        figures: [seconds(stroke.time), "{stroke.strength}"],
-        last: describe(stroke.verdict),
-      }),
-    )
+  var heading = "Strokes: {strokes.size}, with {uncertain} uncertain"
+  room = room_count(lines)
+  if room > 0 {
+    heading += ", and {room.with_noun("sound", "sounds")} taken for the room"
+  }
+
+  "{heading}\n" + tabulate(
+    Row { figures: ["time (s)", "strength"], last: "stroke" },
+    lines.map(line => line_row(line)),
+  )
+}
+
+fn outside_count(strokes: [Stroke], repetitions: [Repetition]) -> Int {
+  strokes.count(stroke => not repetitions.any(one => marks.belongs_to(stroke.time, one)))
+}
+
+// The lines at the places, outside the repetitions and taken for the room add up to the whole list.
+pub proof fn each_line_is_counted_once(lines: [Line], repetitions: [Repetition]) {
+  require marks.are_in_order(repetitions)
+
+  spec strokes = labeling.strokes_in(lines)
+  claim if placement.find_places(strokes, repetitions) returns places {
+    placement.total_counted(places) + outside_count(strokes, repetitions) + room_count(lines)
+      == lines.size
+  }
+
+  placement.repetitions_share_out_the_strokes(strokes, repetitions)
 }
 
 pub fn of_repetitions(strokes: [Stroke], repetitions: [Repetition]) -> Text {
-  var rows = List<Row>(), outside = strokes.size
+  var rows = List<Row>()
   for index, repetition in repetitions {
     count = strokes.count(stroke => marks.belongs_to(stroke.time, repetition))
-    outside -= count
     rows.push(Row {
       figures: ["{index + 1}", seconds(repetition.start), seconds(repetition.length())],
       last: "{count}",
     })
   }
 
+  outside = outside_count(strokes, repetitions)
   "Repetitions: {repetitions.size}, with {outside.with_noun("stroke", "strokes")} outside them\n"
     + tabulate(Row { figures: ["number", "start (s)", "length (s)"], last: "strokes" }, rows)
 }

@@ -99,7 +99,9 @@ test "each repetition shows its own count, and a count-in is outside them" (pass
 }
 
 test "a stroke's time is printed to the nearest millisecond" (micros: u32) {
-  printed = of_strokes([Stroke { time: 1us * Int(micros), verdict: :unmatched, strength: 1 }])
+  time = 1us * Int(micros)
+  line = each<Line>(:stroke(Stroke { time, verdict: :unmatched, strength: 1 }), :room(time))
+  printed = of_strokes([line])
   expect_rounded(rows_of(printed)[0][0], F64(micros) / 1e6, 0.001)
 }
 
@@ -109,8 +111,17 @@ test "any name is printed unchanged, in the list and at its place" (name: Text, 
     Stroke { time: 1s, verdict: :uncertain([name, other]), strength: 1 },
   ]
 
-  expect of_strokes(strokes)
+  expect of_strokes(strokes.map(stroke => Line.stroke(stroke)))
     .ends_with("0.000         1  {name}\n     1.000         1  {name} / {other} (uncertain)\n")
   places = placement.find_places(strokes, [Repetition { start: 0s, end: 1s }])
   expect of_places(places, 1).ends_with("1/1  {name} ×1\n")
+}
+
+test "the heading counts the room apart from the strokes, and only if there is any" {
+  (room, ending) =
+    each((0, ""), (1, ", and 1 sound taken for the room"), (2, ", and 2 sounds taken for the room"))
+
+  gin = Stroke { time: 1s, verdict: :named("gin"), strength: 100 }
+  lines: List<Line> = [:stroke(gin), :room(1.03s), :room(1.06s)]
+  expect of_strokes(lines[..1 + room]).starts_with("Strokes: 1, with 0 uncertain{ending}\n")
 }
