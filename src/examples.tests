@@ -9,6 +9,10 @@ test "isolated strokes are clean" {
   expect flaws(studio.record(drum.isolated(each(Touch.all), 4))) == [none, none, none, none]
 }
 
+test "an example that starts on its stroke is clean" {
+  expect flaws(Studio {}.record([Hit { time: 0s, touch: each(Touch.all) }])) == [none]
+}
+
 test "examples add up across files of different sample rates" {
   takes = [8000, 44_100, 48_000].map(rate => {
     Take { file: "{rate}.wav", sound: Studio { rate }.record(drum.isolated(:tone, 1)) }

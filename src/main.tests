@@ -300,6 +300,57 @@ test "a sound of no type is the room just after a stroke, and uncertain later" w
   })
 }
 
+fn two_gins(first: Duration) -> Sound {
+  Studio {}.record([first, 400ms].map(time => Hit { time, touch: :bass }))
+}
+
+test "a stroke on the first sample is uncertain, in the list and at its place" with scenarios {
+  with_examples(() => {
+    write_file("phrase.wav", encoded(two_gins(0s)))
+    write_file("marks.txt", "0\n0.4\n0.8\n")
+    expect run_command("kit phrase.wav --marks marks.txt") == CommandResult {
+      stdout: examples_report + """
+
+        Strokes: 2, with 1 uncertain
+          time (s)  strength  stroke
+             0.000        90  gin (uncertain: at the very start)
+             0.400       100  gin
+
+        Repetitions: 2, with 0 strokes outside them
+          number  start (s)  length (s)  strokes
+               1      0.000       0.400  1
+               2      0.400       0.400  1
+
+        Placement
+          place (%)  after mark (ms)  spread (ms)  strength  played  stroke
+                0.0                0            0        95     2/2  gin ×1, (uncertain) ×1
+
+        """,
+    }
+
+    expect run_command("kit phrase.wav --chart c.svg").exit_code == 0
+    expect read_file("c.svg") is some(svg)
+      and svg.count("fill='white' stroke") == 1
+      and svg.count(">?<") == 1
+  })
+}
+
+const two_gins_report = examples_report + """
+
+  Strokes: 2, with 0 uncertain
+    time (s)  strength  stroke
+       0.010        90  gin
+       0.400       100  gin
+
+  """
+
+test "a stroke 10 ms into the recording is named" with scenarios {
+  with_examples(() => {
+    write_file("phrase.wav", encoded(two_gins(10ms)))
+    expect run_command("kit phrase.wav") == CommandResult { stdout: two_gins_report }
+  })
+}
+
 test "a mistake in the marks stops the run before labeling" with scenarios {
   with_examples(() => {
     write_practice()

@@ -1,0 +1,19 @@
+#!/usr/bin/env python3
+"""Runs the built program on the demo's phrase, cut so that it opens in the first stroke's ring."""
+import os
+import pathlib
+import subprocess
+import wave
+
+import demo
+
+played = demo.write_session(pathlib.Path("."), 4)
+with wave.open("phrase.wav") as whole, wave.open("cut.wav", "wb") as cut:
+    cut.setparams(whole.getparams())
+    whole.setpos(round(0.615 * demo.RATE))
+    cut.writeframes(whole.readframes(whole.getnframes()))
+
+command = [os.environ["PROGRAM"], "examples", "cut.wav"]
+report = subprocess.run(command, check=True, stdout=subprocess.PIPE, encoding="utf-8").stdout
+names = [line.split(maxsplit=2)[2] for line in report.split("\n\n")[1].splitlines()[2:]]
+assert names == ["gin (uncertain: at the very start)"] + [name for _, name in played[1:]], names
