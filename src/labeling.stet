@@ -141,6 +141,11 @@ pub fn label(learned: Kit, recording: Sound) -> List<Line> {
     if line is :stroke(stroke) { uses_her_names(stroke.verdict, learned) }
   }
 
+  // Nothing in the first 2 ms is named outright.
+  claim every line in result {
+    if line is :stroke(stroke) and stroke.verdict is :named(_) { stroke.time >= 2ms }
+  }
+
   // Nothing else takes a sound for the room.
   claim lines_for returned result
 
