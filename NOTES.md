@@ -7,7 +7,6 @@
 - How does she mark repetitions? Here, with a text file of times.
 - Does she have one name for a flam? Here, a type is a single attack, so a flam is listed as two strokes and isn't a clean example. A hand and the stick that land together are one stroke, which is uncertain if they're about as strong.
 - Should a stroke in the 60 ms before a closing mark count, when the marks are single times? Here it doesn't, since it's taken for a final downbeat. It does count if she writes a start and an end on the last line.
-- Should a stroke at the very start of a recording be listed? Here it is, though a ring that's cut into can look the same. Never listing one would lose the first stroke of a tightly trimmed file.
 - Does she record with a microphone at each end of the drum? Here channels are averaged, so two of opposite polarity cancel. The alternative is to use only the louder one.
 - Should an example that's far fainter than those in her other files count? Here it does, since files may be recorded at different levels.
 
@@ -21,6 +20,7 @@
 7. My recordings are never changed.
 8. With marks, each line of the list is counted exactly once: at one place, outside the repetitions, or as the room.
 9. A sound that matches any of my types is never taken for the room.
+10. Nothing in a recording's first 2 ms is counted under one of my names.
 
 ## Other rules
 - Audio is WAV, with integer or floating-point samples, from 8 to 768 kHz. Channels are averaged, and files needn't share a rate. A damaged or truncated file stops the run, and so does one with more sound than its header counts.
@@ -31,7 +31,8 @@
 - Hidden files and folders among the examples are ignored, so a name can't start with a dot. Other files that aren't `.wav` files in a stroke's folder are reported as skipped. A link that leads out of the examples' folder stops the run.
 - A name that has a control character or one that SVG forbids, or isn't UTF-8, is refused and not altered.
 - A sound that's 35 dB below the recording's firm strokes isn't listed.
-- A recording may start on a stroke. Noise that it starts with isn't one, even after digital silence. Nor, usually, is a ring that it starts with.
+- A recording may start on a stroke. Noise that it starts with isn't one, even after digital silence.
+- Whatever is listed less than 2 ms into a recording is never named outright, since it may be a ring. Where it would have been, it reads `gin (uncertain: at the very start)`, and is counted and drawn as uncertain. Digital silence counts toward the 2 ms. An example that starts on its stroke is still clean.
 - The click of a ring that's cut off isn't listed, if the sound drops by 20 dB there.
 - An echo isn't listed. It's a copy of a stroke's waveform that comes at the same delay, from 12 to 200 ms, after most of a file's sharp strokes, and after at least three. It has at most 35% of the amplitude, and less after 43 ms, down to 7.5%.
 - A sound that matches no type, and comes less than 80 ms after a stroke that matches one or more, is taken for the room, whatever comes between them. It's listed at its own time, but is in no count of strokes, no place and no chart, and never sets the strength of 100. The list's heading counts such sounds only if there are any. Any other sound that matches no type is an uncertain stroke.

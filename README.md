@@ -34,6 +34,9 @@ and use the same drum, room and microphone as for the phrase. Every type needs t
 and copies of one stroke count once. Leave out the recording, as in `./sabar demo/examples`, to see
 which were set aside and why.
 
+**The recording.** Leave a moment before the first stroke. Nothing in the first 2 ms is named
+outright, since the ring of a stroke from before the recording began can look just the same.
+
 **Marks** are optional. Write the time at which each repetition starts on a line of its own, as `4.25`
 or `1:04.25`, and then the time at which the last one ends. If you pause between repetitions, write
 a start and an end on each line, as `4.25 6.5`. Audacity's exported labels work as they are.
@@ -44,6 +47,7 @@ each repetition's first time from the list of strokes.
 |-|-|
 | strength | The stroke's amplitude without what rings under it. The strongest stroke is 100. |
 | `pin / gin (uncertain)` | These types match about equally. The closest is first. |
+| `gin (uncertain: at the very start)` | It matches this type, but it's in the first 2 ms, so it may be only a ring. |
 | `(uncertain: matches no type)` | Something was heard, but it's like none of your examples. |
 | `(taken for the room)` | It's like none of your examples, and comes less than 80 ms after a stroke that matches one or more. It has no strength, and isn't counted as a stroke, summarized or drawn. |
 | place | How far through the repetition the stroke falls, on average. |
@@ -68,7 +72,7 @@ Each proof covers the runs that finish. That the program never crashes is only t
 |-|-|-|
 | Times | Each attack that's found becomes one line of the list, at its own sample's time to the microsecond. Lines are in order, and no two share a time. The list is given them all unchanged, and the summary and the chart all but the room's, whatever your marks say. | That an attack is found where you played, and nowhere else. Printing and drawing its time. |
 | Names | Learning and labeling pass your names on unchanged. | Reading them, and writing them in the report, a refusal and the chart. |
-| Uncertain strokes | Given the types' scores, a stroke that matches any type is uncertain between types exactly when two or more come close to the best, and gets one name only if no other type fits as well. A place counts under each name just the strokes that were given it outright, and its average gets one name only if most of its strokes have it. | The scores, whether a sound matches any type, that each stroke gets its own verdict, and how a verdict is printed and drawn. |
+| Uncertain strokes | Given the types' scores, a stroke that matches any type is uncertain between types exactly when two or more come close to the best, and gets one name only if no other type fits as well. Nothing that's listed in the first 2 ms is named outright. A place counts under each name just the strokes that were given it outright, and its average gets one name only if most of its strokes have it. | The scores, whether a sound matches any type, that each stroke gets its own verdict, and how a verdict is printed and drawn. |
 | The room | Given which sounds match a type, one that does is never taken for the room. One that doesn't is taken for it exactly when it's less than 80 ms after one that does. The counts at the places, outside the repetitions and for the room add up to the list's lines. | Whether a sound matches a type, that the room never sets the strength of 100, and printing those counts. |
 | Examples | They're refused exactly when there's no type, or a type has fewer than three that were judged clean, and then labeling never begins. No two of a type's clean examples have identical spectra. | Judging an example, which includes noticing clipping, its own reflections, or a copy that was trimmed or turned down. Finding every type's folder. |
 | The summary | Repetitions never overlap. A repetition has the strokes from 60 ms before its start. Each but the last keeps them up to its end, or to 60 ms before the next starts if that's sooner. Each of those strokes is in exactly one place, no other stroke is in any, and no place has two from one repetition. | Reading your marks, whether the last repetition keeps its final 60 ms, which place a stroke joins, and the printed figures. Those are compared with ones that are worked out separately, on generated playing with pauses. |
@@ -93,5 +97,6 @@ are right to within 2 ms, and a sharp stroke's to within a quarter of one. These
 - Among examples, a sound less than 80 ms after a stroke, and under half as strong, is part of that
   stroke, even if you played it. One that's close to half can go either way. A later or stronger
   reflection can still get a good example set aside, so put the microphone close to the drum.
-- A recording that starts partway through a stroke or its ring can list that stroke at time 0.
+- A recording that starts partway through a stroke or its ring can list that stroke at time 0, as
+  uncertain. It can still be named if it's listed 2 ms or more in, as after silence that was added.
 - Clipping may not be noticed if the file was resampled or compressed afterward.

@@ -154,7 +154,7 @@ pub fn label(learned: Kit, recording: Sound) -> List<Line> {
   evidence = weigh_all(learned, found.dry else recording, times)
   lines_for(List.filled_by(times.size, i => Heard {
     time: times[i],
-    verdict: verdict_on(learned, evidence[i]),
+    verdict: verdict_on(learned, evidence[i]).heard_at(times[i]),
     amplitude: evidence[i].closest().amplitude,
   }))
 }

@@ -131,10 +131,11 @@ test "any samples at all give strokes in order, inside the recording" (
 
 // Sounds come in steps of 10 ms, so that many are exactly 80 ms apart.
 type Steps = Int where 1 <= it <= 9
-type Kind = sure | unsure | strange
+type Kind = sure | opening | unsure | strange
 
 table verdict_for(kind: Kind) -> Verdict {
   :sure    => :named("gin")
+  :opening => :at_start("gin")
   :unsure  => :uncertain(["gin", "tan"])
   :strange => :unmatched
 }
@@ -153,7 +154,7 @@ test "the room lasts for under 80 ms from the stroke, and only a stroke of some 
   lines = lines_for(heard_from([
     (1, :strange, 1),
     (2, :strange, 1),
-    (2, each(Kind.sure, Kind.unsure), 1),
+    (2, each(Kind.sure, Kind.opening, Kind.unsure), 1),
     (3, :strange, 1),
     (4, :strange, 1),
     (1, :strange, 1),

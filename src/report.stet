@@ -58,6 +58,7 @@ pub fn describe(verdict: Verdict) -> Text {
 
   match verdict {
     :named(name) => name
+    :at_start(name) => "{name} (uncertain: at the very start)"
     :uncertain(names) => "{names.join(" / ")} (uncertain)"
     :unmatched => "(uncertain: matches no type)"
   }

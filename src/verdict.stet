@@ -17,12 +17,13 @@ const close_share = 60
 
 pub type Verdict =
   | named(Text)
+  | at_start(Text)         // One type matches, but it may be the ring of an unrecorded stroke.
   | uncertain(List<Text>)  // These types match about equally. The closest fit is first.
   | unmatched              // No type explains the sound much better than no stroke at all does.
 
 pub fn Verdict.names(self) -> List<Text> {
   match self {
-    :named(name) => [name]
+    :named(name) | :at_start(name) => [name]
     :uncertain(names) => names
     :unmatched => []
   }
@@ -56,8 +57,22 @@ pub fn judge(matches: [Match]) -> Verdict {
   }
 }
 
+// A recording that's cut partway through a ring can seem to open with a stroke.
+const very_start = 2ms
+
+// Returns the verdict on a sound that's this far into its recording.
+pub fn Verdict.heard_at(self, time: Duration) -> Verdict {
+  claim result.names() == @names()
+  claim if time >= 2ms or self is not :named(_) { result == self }
+
+  if time < very_start and self is :named(name) { :at_start(name) } else { self }
+}
+
 const best = Match { name: "pin", fit: 100, share: 100 }
 
 expect judge([Match { name: "gin", fit: 79, share: 59 }, best]) == :named("pin")
 expect judge([Match { name: "gin", fit: 80, share: 0 }, best]) == :uncertain(["pin", "gin"])
 expect judge([Match { name: "gin", fit: 10, share: 60 }, best]) == :uncertain(["pin", "gin"])
+
+expect judge([best]).heard_at(1999us) == :at_start("pin")
+expect judge([best]).heard_at(2ms) == :named("pin")
