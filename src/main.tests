@@ -5,10 +5,18 @@ import ./sound { Sound }
 
 fn wav_file(hits: [Hit], studio: Studio = Studio {}) -> List<u8> { encoded(studio.record(hits)) }
 
-fn encoded(recorded: Sound) -> List<u8> {
-  samples = recorded.samples
+// The file has a channel for each gain.
+fn encoded(recorded: Sound, gains: [F32] = [1.0]) -> List<u8> {
+  samples = recorded.samples.flat_map(sample => gains.map(gain => gain * sample))
+  width = 4 * gains.size
   var file = concat(["RIFF", u32(36 + 4 * samples.size).le_bytes(), "WAVEfmt "])
-  for field in [16, 0x0001_0003, recorded.rate, 4 * recorded.rate, 0x0020_0004] {
+  for field in [
+    16,
+    (gains.size << 16) + 3,
+    recorded.rate,
+    width * recorded.rate,
+    (32 << 16) + width,
+  ] {
     file.put_le32(u32(field))
   }
 
@@ -347,6 +355,15 @@ const two_gins_report = examples_report + """
 test "a stroke 10 ms into the recording is named" with scenarios {
   with_examples(() => {
     write_file("phrase.wav", encoded(two_gins(10ms)))
+    expect run_command("kit phrase.wav") == CommandResult { stdout: two_gins_report }
+  })
+}
+
+test "opposed microphones give the same report as one" with scenarios {
+  with_examples(() => {
+    write_file("phrase.wav", encoded(two_gins(10ms), [1.0, -1.0]))
+    expect run_command("kit phrase.wav") == CommandResult { stdout: two_gins_report }
+    write_file("kit/gin/a.wav", encoded(Studio {}.record(isolated(:bass, 3)), [1.0, -1.0]))
     expect run_command("kit phrase.wav") == CommandResult { stdout: two_gins_report }
   })
 }
