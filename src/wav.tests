@@ -50,6 +50,57 @@ test "channels are averaged, and one at full scale is noticed" {
   expect stereo == Sound { rate: 44_100, samples: [0.25, -0.5], clipped: [1] }
 }
 
+fn decode_channels(channels: [List<Int>]) -> Sound {
+  var samples = List<u8>()
+  for at in 0..channels[0].size {
+    for channel in channels { samples.put_le16(u16.wrap(channel[at])) }
+  }
+
+  decode(file_of(format_fields(1, 16, u16(channels.size)), samples))
+}
+
+// Returns the variance times the square of the size, which is a whole number.
+fn exact_power(levels: [Int]) -> Int {
+  levels.size * levels.sum(level => level * level) - levels.sum().pow(2)
+}
+
+type Gain = Int where -4 <= it <= 4
+type Microphone { gain: Gain, is_late: Bool, offset: i8 }
+
+test "channels are averaged unless that loses nine tenths of the loudest one's power" (
+  played: [i8; 7],
+  pair: [Microphone; 2],
+  others: List<Microphone>,
+) {
+  channels = (pair[..] + others.first_items(3)).map(one => List.filled_by(7, at => {
+    100 * Int(one.offset) + one.gain * played[if one.is_late { (at + 6) % 7 } else { at }]
+  }))
+
+  totals = List.filled_by(7, at => channels.sum(channel => channel[at]))
+  loudest = channels.sorted_by(channel => -exact_power(channel))[0]
+  is_lost = 10 * exact_power(totals) < channels.size.pow(2) * exact_power(loudest)
+  (levels, count) = if is_lost { (loudest, 1) } else { (totals, channels.size) }
+  expect decode_channels(channels).samples
+    == levels.map(level => F32(F64(level) / 32_768.0 / F64(count)))
+}
+
+test "channels whose average has just a tenth of the power are still averaged" {
+  loud: List<Int> = [300, -300, 100, -100]
+  expect decode_channels([loud, [-100, 100, -100, 100]]) == decode_channels([[100, -100, 0, 0]])
+  expect decode_channels([loud, [-102, 102, -100, 100]]) == decode_channels([loud])
+}
+
+test "a channel that's used alone has only its own clipping" {
+  loud: List<Int> = [-30_000, 32_767, -30_000, 30_000]
+  expect decode_channels([[32_767, -20_000, 20_000, -20_000], loud]) == decode_channels([loud])
+}
+
+test "a channel that's too loud to be sound is refused, even if another cancels it" {
+  level = each(1e39, 1e300)
+  samples = [0.0, 0.0, level, -level].flat_map(one => concat([one.bits().le_bytes()]))
+  expect decode(file_of(format_fields(3, 64, 2), samples)) fails :damaged
+}
+
 test "a file that can't be read says why" {
   expect decode("ID3 and then an MP3") fails :not_wav
   expect decode(file_of(format_fields(2, 4), [0, 0])) fails :compressed
