@@ -7,7 +7,6 @@
 - How does she mark repetitions? Here, with a text file of times.
 - Does she have one name for a flam? Here, a type is a single attack, so a flam is listed as two strokes and isn't a clean example. A hand and the stick that land together are one stroke, which is uncertain if they're about as strong.
 - Should a stroke in the 60 ms before a closing mark count, when the marks are single times? Here it doesn't, since it's taken for a final downbeat. It does count if she writes a start and an end on the last line.
-- Does she record with a microphone at each end of the drum? Here channels are averaged, so two of opposite polarity cancel. The alternative is to use only the louder one.
 - Should an example that's far fainter than those in her other files count? Here it does, since files may be recorded at different levels.
 
 ## Rules that must always hold
@@ -23,7 +22,8 @@
 10. Nothing in a recording's first 2 ms is counted under one of my names.
 
 ## Other rules
-- Audio is WAV, with integer or floating-point samples, from 8 to 768 kHz. Channels are averaged, and files needn't share a rate. A damaged or truncated file stops the run, and so does one with more sound than its header counts.
+- Audio is WAV, with integer or floating-point samples, from 8 to 768 kHz. Files needn't share a rate. A damaged or truncated file stops the run, and so does one with more sound than its header counts.
+- A file's channels are averaged, unless that leaves less than a tenth of the loudest one's power, leaving aside any steady offset. Then that channel is used alone, or the first such on a tie. This goes for examples too.
 - An example is set aside if it's clipped, is within 250 ms of another stroke, peaks less than 20 dB above the sound before it, is cut off in its first quarter second while still ringing, is 25 dB fainter than another in its file, is a copy of an earlier clean example of its type, or is unlike the type's other examples.
 - A copy is the same recorded stroke, even if it's been trimmed, turned up or down, or saved again with 16 bits. The first one counts. A copy with much more noise, as one in 8 bits has, may pass for another stroke.
 - Among examples, a sound less than 80 ms after a stroke belongs to that stroke if its attack is under half as strong. It isn't counted as found, and doesn't spoil the example. An attack's strength is the amplitude of its first 10 ms, without the ring beneath it.
@@ -36,7 +36,7 @@
 - The click of a ring that's cut off isn't listed, if the sound drops by 20 dB there.
 - An echo isn't listed. It's a copy of a stroke's waveform that comes at the same delay, from 12 to 200 ms, after most of a file's sharp strokes, and after at least three. It has at most 35% of the amplitude, and less after 43 ms, down to 7.5%.
 - A sound that matches no type, and comes less than 80 ms after a stroke that matches one or more, is taken for the room, whatever comes between them. It's listed at its own time, but is in no count of strokes, no place and no chart, and never sets the strength of 100. The list's heading counts such sounds only if there are any. Any other sound that matches no type is an uncertain stroke.
-- An example is clipped if more than three of its samples, in any channel, are at full scale, or are cut off flat at that channel's own highest or lowest level. So turning it down afterward doesn't make it clean, as long as its file has eight samples that are cut off at that level.
+- An example is clipped if more than three of its samples, in any channel that's used, are at full scale, or are cut off flat at that channel's own highest or lowest level. So turning it down afterward doesn't make it clean, as long as its file has eight samples that are cut off at that level.
 - A clipped recording is labeled, with its peaks rounded off, so a clipped stroke's strength is an estimate.
 - A stroke up to 60 ms ahead of a repetition's start belongs to that repetition. Before a pause, a repetition keeps its strokes up to its end. Strokes outside the marks are listed, but not summarized or charted.
 - A stroke can join a place that's less than 80 ms away, and prefers one with its own name, and one that's usually played. Neighboring places that are that close on average become one, unless a repetition has both. An uncertain stroke counts toward a place's timing.

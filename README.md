@@ -59,10 +59,12 @@ The exit code is 1 if the examples are refused, and 2 if an option or a file can
 ## How it works
 
 Each type's spectrum, as it unfolds over a quarter of a second, is learned by a nonnegative matrix
-factorization of its examples. Clipped peaks are rounded off, a room's distinct echoes are canceled,
-and attacks are found in the waveform. The sound around each one is then factorized into the learned
-shapes: a new stroke, its neighbors, and the rings of earlier strokes. An hour of playing takes about
-15 seconds on four cores, and 1 GB of memory, or 1.7 GB if it has echoes.
+factorization of its examples. A file's channels are averaged, unless that leaves less than a tenth
+of the loudest one's power, as with two microphones of opposite polarity. Then that channel is used
+alone. Clipped peaks are rounded off, a room's distinct echoes are canceled, and attacks are found
+in the waveform. The sound around each one is then factorized into the learned shapes: a new stroke,
+its neighbors, and the rings of earlier strokes. An hour of playing takes about 15 seconds on four
+cores, and 1 GB of memory, or 1.7 GB if it has echoes.
 
 ## What's proved and what's tested
 
@@ -100,3 +102,5 @@ are right to within 2 ms, and a sharp stroke's to within a quarter of one. These
 - A recording that starts partway through a stroke or its ring can list that stroke at time 0, as
   uncertain. It can still be named if it's listed 2 ms or more in, as after silence that was added.
 - Clipping may not be noticed if the file was resampled or compressed afterward.
+- Microphones of opposite polarity are still averaged if a tenth of the power is left, as when one
+  is much quieter. That can thin the sound.

@@ -1,5 +1,6 @@
 // Reads WAV files that hold plain integer or floating-point samples.
 import cursor
+import math
 import ./clipping
 import ./sound { SampleRate, Sound }
 
@@ -75,16 +76,65 @@ inline fn Encoding.level(self, bytes: [u8]) -> F64 {
   }
 }
 
+fn Format.frame_width(self) -> Int { @channels * @encoding.width }
+
+// Adds up a signal's power. Levels are taken from the first, so that a large offset can't swamp it.
+type Meter { first: F64, sum: F64 = 0.0, squares: F64 = 0.0 }
+
+inline fn Meter.add(edit self, level: F64) {
+  @sum += level - @first
+  @squares += (level - @first).powi(2)
+}
+
+// Returns the power of `count` levels without their steady offset, times the square of `count`.
+fn Meter.power(self, count: Int) -> F64 { F64(count) * @squares - @sum * @sum }
+
+// Powers that differ by less than this fraction are a tie, which only rounding has broken.
+const rounding_error = 1e-9
+
+// Returns the loudest channel, if the average would have less than a tenth of its power, as it does
+// when two microphones are of opposite polarity.
+fn lone_channel(format: Format, chunk: [u8]) -> Int? {
+  if format.channels == 1 or chunk.is_empty() { return none }
+
+  encoding = format.encoding
+  opening = chunk[..format.frame_width()].chunks(encoding.width).map(bytes => encoding.level(bytes))
+  var meters = opening.map(first => Meter { first }), together = Meter { first: math.sum(opening) }
+  for frame in chunk.chunks(format.frame_width()) {
+    var total = 0.0
+    for channel, edit meter in meters {
+      level = encoding.level(frame[channel * encoding.width..])
+      meter.add(level)
+      total += level
+    }
+
+    together.add(total)
+  }
+
+  count = chunk.size / format.frame_width()
+  var loudest = 0
+  for channel, meter in meters {
+    if not meter.power(count).is_finite() { fail Problem.damaged }
+    if (1.0 - rounding_error) * meter.power(count) > meters[loudest].power(count) {
+      loudest = channel
+    }
+  }
+
+  averaged = together.power(count) / F64(format.channels).powi(2)
+  if 10.0 * averaged < meters[loudest].power(count) { loudest } else { none }
+}
+
 fn read_samples(format: Format, chunk: [u8]) -> Sound {
   encoding = format.encoding
-  frame_width = format.channels * encoding.width
+  frame_width = format.frame_width()
   if chunk.size % frame_width != 0 { fail Problem.cut_short }
 
+  (first, end) = lone_channel(format, chunk).map(lone => (lone, lone + 1)) else (0, format.channels)
   var mixed = Sound { rate: format.rate, samples: [] }
   mixed.samples.reserve(chunk.size / frame_width)
   for frame in chunk.chunks(frame_width) {
     var total = 0.0, is_at_limit = false
-    for bytes in frame.chunks(encoding.width) {
+    for bytes in frame[first * encoding.width..end * encoding.width].chunks(encoding.width) {
       level = encoding.level(bytes)
       total += level
 
@@ -93,13 +143,13 @@ fn read_samples(format: Format, chunk: [u8]) -> Sound {
     }
 
     // This refuses NaN too, and leaves room to subtract one sample from another.
-    sample = F32(total / F64(format.channels))
+    sample = F32(total / F64(end - first))
     if not (sample.abs() <= F32.max_value() / 2.0) { fail Problem.damaged }
     if is_at_limit { mixed.clipped.push(mixed.samples.size) }
     mixed.samples.push(sample)
   }
 
-  for channel in 0..format.channels {
+  for channel in first..end {
     mixed.clipped.append(clipping.find(mixed.samples.size, at => {
       encoding.level(chunk[at * frame_width + channel * encoding.width..][..encoding.width])
     }))
