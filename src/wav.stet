@@ -57,11 +57,11 @@ fn read_format(chunk: [u8]) -> Format {
   Format { encoding, channels, rate }
 }
 
-// Reads a little-endian two's complement number as a fraction of full scale.
+// Reads a little-endian two's complement number of up to 32 bits as a fraction of full scale.
 inline fn signed_level(bytes: [u8]) -> F64 {
-  var fraction = 0.0
-  for byte in bytes { fraction = fraction / 256.0 + F64(byte) / 128.0 }
-  if fraction < 1.0 { fraction } else { fraction - 2.0 }
+  var bits: u32 = 0
+  for byte in bytes { bits = (bits >> 8) | (u32(byte) << 24) }
+  F64(i32.wrap(bits)) / F64(1 << 31)
 }
 
 // Each sample is read several times, and the constant widths keep that quick.

@@ -40,6 +40,13 @@ test "a 16-bit sample is read exactly" (level: i16) {
   expect decode(file).samples == [F32(level) / 32_768.0]
 }
 
+test "a 24-bit or 32-bit sample is read as exactly as it can be held" (level: i32) {
+  bytes = u32.wrap(level).le_bytes()
+  expect decode(file_of(format_fields(1, 24), bytes[1..])).samples
+    == [F32(level >> 8) / 8_388_608.0]
+  expect decode(file_of(format_fields(1, 32), bytes)).samples == [F32(level) / 2_147_483_648.0]
+}
+
 test "an extensible header names the real encoding" {
   fields = concat([format_fields(0xfffe, 16), [22, 0, 16, 0, 4, 0, 0, 0, 1, 0], [0; 14]])
   expect decode(file_of(fields, [0, 0x40])).samples == [0.5]
