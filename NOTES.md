@@ -2,18 +2,12 @@
 
 ## Open questions
 - There was no recording of a real sabar. Every threshold was set on synthetic drums, and should be tried on her playing, above all `misfit_allowance` in src/separation.stet, which trades wrong names for uncertain ones.
-- How few examples are too few? Here, fewer than three clean ones.
-- How close is "about equally"? Here, a second type fits at least 80% as well as the best, or has at least 60% of the largest amplitude when all the types are mixed.
-- How does she mark repetitions? Here, with a text file of times.
-- Does she have one name for a flam? Here, a type is a single attack, so a flam is listed as two strokes and isn't a clean example. A hand and the stick that land together are one stroke, which is uncertain if they're about as strong.
-- Should a stroke in the 60 ms before a closing mark count, when the marks are single times? Here it doesn't, since it's taken for a final downbeat. It does count if she writes a start and an end on the last line.
-- Should an example that's far fainter than those in her other files count? Here it does, since files may be recorded at different levels.
 
 ## Rules that must always hold
 1. A stroke is listed at the time I played it. Nothing moves it toward a grid or toward my marks.
 2. My names come back exactly as I wrote them.
 3. A stroke that matches two types about equally is marked uncertain, and is never counted as either.
-4. If any type has too few clean examples, I'm told which and why, and nothing is labeled.
+4. If any type has fewer than three clean examples, I'm told which and why, and nothing is labeled.
 5. A stroke that's still ringing doesn't hide the next one, lend it its name, or get listed twice.
 6. The summary counts each stroke of a repetition once, and invents none.
 7. My recordings are never changed.
@@ -25,11 +19,14 @@
 - Audio is WAV, with integer or floating-point samples, from 8 to 768 kHz. Files needn't share a rate. A damaged or truncated file stops the run, and so does one with more sound than its header counts.
 - A file's channels are averaged, unless that leaves less than a tenth of the loudest one's power, leaving aside any steady offset. Then that channel is used alone, or the first such on a tie. This goes for examples too.
 - An example is set aside if it's clipped, is within 250 ms of another stroke, peaks less than 20 dB above the sound before it, is cut off in its first quarter second while still ringing, is 25 dB fainter than another in its file, is a copy of an earlier clean example of its type, or is unlike the type's other examples.
+- An example that's far fainter than those in her other files still counts, since files may be recorded at different levels.
 - A copy is the same recorded stroke, even if it's been trimmed, turned up or down, or saved again with 16 bits. The first one counts. A copy with much more noise, as one in 8 bits has, may pass for another stroke.
 - Among examples, a sound less than 80 ms after a stroke belongs to that stroke if its attack is under half as strong. It isn't counted as found, and doesn't spoil the example. An attack's strength is the amplitude of its first 10 ms, without the ring beneath it.
 - A sound that follows an example within 250 ms, and is 15 dB fainter, is taken for its echo and doesn't spoil it.
 - Hidden files and folders among the examples are ignored, so a name can't start with a dot. Other files that aren't `.wav` files in a stroke's folder are reported as skipped. A link that leads out of the examples' folder stops the run.
 - A name that has a control character or one that SVG forbids, or isn't UTF-8, is refused and not altered.
+- Two types match about equally if the second fits at least 80% as well as the best, or has at least 60% of the largest amplitude when all the types are mixed.
+- A type is a single attack, so a flam is listed as two strokes and isn't a clean example. The exceptions are a second stroke that's taken for the room, or that's weak enough to belong to an example. A hand and the stick that land together are one stroke, which is uncertain if they're about as strong.
 - A sound that's 35 dB below the recording's firm strokes isn't listed.
 - A recording may start on a stroke. Noise that it starts with isn't one, even after digital silence.
 - Whatever is listed less than 2 ms into a recording is never named outright, since it may be a ring. Where it would have been, it reads `gin (uncertain: at the very start)`, and is counted and drawn as uncertain. Digital silence counts toward the 2 ms. An example that starts on its stroke is still clean.
@@ -39,7 +36,8 @@
 - An example is clipped if more than three of its samples, in any channel that's used, are at full scale, or are cut off flat at that channel's own highest or lowest level. So turning it down afterward doesn't make it clean, as long as its file has eight samples that are cut off at that level.
 - A clipped recording is labeled, with its peaks rounded off, so a clipped stroke's strength is an estimate.
 - A stroke up to 60 ms ahead of a repetition's start belongs to that repetition. Before a pause, a repetition keeps its strokes up to its end. Strokes outside the marks are listed, but not summarized or charted.
+- When the marks are single times, a stroke in the 60 ms before the closing one is taken for a final downbeat, and is outside the repetitions. It does count if she writes a start and an end on the last line.
 - A stroke can join a place that's less than 80 ms away, and prefers one with its own name, and one that's usually played. Neighboring places that are that close on average become one, unless a repetition has both. An uncertain stroke counts toward a place's timing.
-- Marks may have decimal commas, labels and `#` comment lines. After a single time, a number is its end unless a letter, `#` or `(` comes first, and anything but space between the two, as in `1 - 2`, is refused. The last repetition may end after the recording does.
+- Marks are a text file of times. They may have decimal commas, labels and `#` comment lines. After a single time, a number is its end unless a letter, `#` or `(` comes first, and anything but space between the two, as in `1 - 2`, is refused. The last repetition may end after the recording does.
 - The chart's average shows the places that were played in at least half of the repetitions, and names one only if most of its strokes agree. Without marks, each staff is four seconds.
 - `--chart` replaces only an empty file, or one that starts with `<svg`.
