@@ -81,9 +81,8 @@ pub fn of_strokes(lines: [Line]) -> Text {
   uncertain = strokes.count(stroke => stroke.verdict is not :named(_))
   var heading = "Strokes: {strokes.size}, with {uncertain} uncertain"
   room = room_count(lines)
-  if room > 0 {
-    heading += ", and {room.with_noun("sound", "sounds")} taken for the room"
-  }
+  noun = if room == 1 { "sound" } else { "sounds" }
+  if room > 0 { heading += ", and {room} {noun} taken for the room" }
 
   "{heading}\n" + tabulate(
     Row { figures: ["time (s)", "strength"], last: "stroke" },

@@ -118,10 +118,14 @@ test "any name is printed unchanged, in the list and at its place" (name: Text, 
 }
 
 test "the heading counts the room apart from the strokes, and only if there is any" {
-  (room, ending) =
-    each((0, ""), (1, ", and 1 sound taken for the room"), (2, ", and 2 sounds taken for the room"))
+  (room, ending) = each(
+    (0, ""),
+    (1, ", and 1 sound taken for the room"),
+    (2, ", and 2 sounds taken for the room"),
+    (1000, ", and 1000 sounds taken for the room"),
+  )
 
   gin = Stroke { time: 1s, verdict: :named("gin"), strength: 100 }
-  lines: List<Line> = [:stroke(gin), :room(1.03s), :room(1.06s)]
-  expect of_strokes(lines[..1 + room]).starts_with("Strokes: 1, with 0 uncertain{ending}\n")
+  lines = [Line.stroke(gin)] + List.filled_by(room, i => Line.room(1.03s + 1us * i))
+  expect of_strokes(lines).starts_with("Strokes: 1, with 0 uncertain{ending}\n")
 }
