@@ -87,7 +87,7 @@ or a clipped peak isn't listed as a stroke.
 are right to within 2 ms, and a sharp stroke's to within a quarter of one. These limits are known:
 - A soft stroke can be missed in noise, in a very live room, or within about 50 ms of a louder one.
   If it's a tenth as strong, that can be 200 ms. A dull one that's barely above the noise can be
-  listed several milliseconds off.
+  listed several milliseconds off, and so can one that comes just after a recording opens in a ring.
 - Some of a room's reflections still get through as strokes: those that match one of your types, come
   80 ms or more after the stroke, or follow a stroke that matches no type. In synthetic halls there
   were usually none, and at worst 12 on 150 strokes.

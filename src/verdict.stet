@@ -63,6 +63,7 @@ const very_start = 2ms
 // Returns the verdict on a sound that's this far into its recording.
 pub fn Verdict.heard_at(self, time: Duration) -> Verdict {
   claim result.names() == @names()
+  claim result == self or result is :at_start(_)
   claim if time >= 2ms or self is not :named(_) { result == self }
 
   if time < very_start and self is :named(name) { :at_start(name) } else { self }
