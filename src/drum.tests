@@ -94,10 +94,13 @@ pub data Hall { late: Duration = 25ms, decibels: F64 = -6.0, seed: u64 = 0 }
 pub fn Hall.around(self, dry: Sound) -> Sound {
   size = dry.samples_in(600ms)
   var rng = random.new(@seed), backward = List<F64>()
-  for age in reverse 0..size {
+
+  // Drawn backward, a Studio's seed would give its crack in reverse, and focus that into a click.
+  for age in 0..size {
     backward.push(rng.normal() * F64(0.001).pow(F64(age) / F64(size)))
   }
 
+  backward.reverse()
   gain = (spectrum.power_ratio(@decibels) / math.dot(backward, backward)).sqrt()
 
   past = dry.excerpt(1 - size - dry.samples_in(@late), dry.samples.size)
