@@ -65,6 +65,51 @@ pub fn Studio.record(self, hits: [Hit]) -> Sound {
   recorded
 }
 
+// An open stroke rings on in many notes, which can be close together. A note's level falls with its
+// pitch, to the power of `tilt`. Every pitch starts higher by the fraction `glide`, and settles.
+pub data OpenStroke {
+  hertz: List<F64>,
+  ring: F64 = 0.06,
+  crack: F64 = 2.0,
+  tilt: F64 = 0.0,
+  glide: F64 = 0.0,
+}
+
+pub const open_stick = OpenStroke {
+  hertz: [210, 334, 449, 483, 557, 613, 664, 735, 756, 853, 966, 1134, 1302, 1533].map(n => F64(n)),
+}
+
+pub const open_hand = OpenStroke { ..open_stick, ring: 0.12, crack: 0.3, tilt: 1.0 }
+
+// Returns a third of a second that has one stroke, 20 ms in. Every stroke's first 10 ms are equally
+// strong, so that a gain is an exact ratio of strengths.
+pub fn Studio.strike(self, stroke: OpenStroke) -> Sound {
+  var rng = random.new(@seed)
+  ages = List.filled_by(@rate * 32 / 100, i => F64(i) / F64(@rate))
+  crack = varied(edit rng, stroke.crack, 0.1)
+  var wave = ages.map(age => crack * rng.normal() * (-age / 0.003).exp())
+  fades = ages.map(age => (-age / stroke.ring).exp())
+  turns = ages.map(age => tau * (age + stroke.glide * 0.03 * (1.0 - (-age / 0.03).exp())))
+  for hertz in stroke.hertz {
+    pitch = varied(edit rng, hertz, 0.01)
+    level = varied(edit rng, (210.0 / hertz).pow(stroke.tilt), 0.1)
+    for i, edit sample in wave { sample += level * fades[i] * (pitch * turns[i]).sin() }
+  }
+
+  attack = wave[..@rate / 100]
+  gain = 0.07 / (math.dot(attack, attack) / F64(attack.size)).sqrt()
+  padded = List.filled(@rate / 50, 0.0) + wave
+  Sound { rate: @rate, samples: padded.map(sample => F32(gain * sample + @hiss * rng.normal())) }
+}
+
+// Returns the first sound with the second added to it, at a delay and a gain.
+pub fn mixed(first: Sound, second: Sound, delay: Duration, gain: F64) -> Sound {
+  lag = first.samples_in(delay)
+  var heard = copy first
+  for i, edit sample in heard.samples { sample += F32(gain * second.sample(i - lag)) }
+  heard
+}
+
 // Adds a short, soft tone that's like no stroke.
 pub fn add_beep(edit recorded: Sound, time: Duration, level: F64 = 0.05) {
   start = recorded.samples_in(time)

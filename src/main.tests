@@ -106,6 +106,54 @@ test "a second stroke that's as strong spoils an example, even after 50 ms" with
   })
 }
 
+fn open_stick(number: Int) -> Sound {
+  Studio { seed: u64(number), rate: 10_000 }.strike(drum.open_stick)
+}
+
+// Saves an example of the open stick stroke, rounded to 8 bits.
+fn write_tan(number: Int, heard: Sound) {
+  samples = heard.samples.map(sample => (128.0 * sample).round() / 128.0)
+  write_file("kit/tan/{number}.wav", encoded(Sound { ..heard, samples }))
+}
+
+fn write_tans(room: fn(Sound) -> Sound) {
+  for number in 1..=3 { write_tan(number, room(open_stick(number))) }
+}
+
+test "a ringing stroke with a faint echo is found once, and is clean" with scenarios {
+  (delay, gain) = each((25ms, 0.3), (30ms, 0.2), (40ms, 0.35))
+  with_examples(() => {
+    write_tans(dry => drum.mixed(dry, dry, delay, gain))
+    expect run_command("kit") == CommandResult { stdout: examples_report + "      3      3  tan\n" }
+  })
+}
+
+test "a ringing stroke in a hall is found once, and is clean" with scenarios {
+  with_examples(() => {
+    write_tans(dry => drum.Hall { late: 25ms, decibels: -6.0 }.around(dry))
+    expect run_command("kit") == CommandResult { stdout: examples_report + "      3      3  tan\n" }
+  })
+}
+
+test "a strong second stroke spoils a ringing example, with an echo or without" with scenarios {
+  (echo, delay, force, listed) = each((0.0, 30ms, 0.75, "0.050"), (0.3, 70ms, 1.0, "0.090"))
+  with_examples(() => {
+    write_tans(dry => drum.mixed(dry, dry, 25ms, echo))
+    flam = drum.mixed(open_stick(3), open_stick(4), delay, force)
+    write_tan(3, drum.mixed(flam, flam, 25ms, echo))
+    expect run_command("kit") == CommandResult {
+      exit_code: 1,
+      stdout: examples_report + """
+              4      2  tan
+          Set aside tan/3.wav at 0.020 s: another stroke comes within a quarter of a second.
+          Set aside tan/3.wav at {listed} s: another stroke comes within a quarter of a second.
+
+        """,
+      stderr: "sabar: too few clean examples of tan: each type needs 3\n",
+    }
+  })
+}
+
 test "one stroke that's copied into three files is refused" with scenarios {
   with_examples(() => {
     for file in ["a", "b", "c"] {
