@@ -1,4 +1,5 @@
-import ./drum { Hit, Studio, Touch }
+import random
+import ./drum { Hit, OpenStroke, Studio, Touch, mixed, open_hand, open_stick }
 
 fn flaws(recorded: Sound) -> List<Flaw?> {
   review("gin", [Take { file: "a.wav", sound: recorded }]).examples.map(example => example.flaw)
@@ -118,6 +119,74 @@ test "the 80 ms run from the stroke, whatever comes between" {
   expect flaws(repeated(Studio {}, :stick, [(35ms, 0.35), (70ms, 0.35)])) == [none]
   expect flaws(repeated(Studio {}, :stick, [(60ms, 0.35), (120ms, 0.35)])) == [:crowded, :crowded]
   expect flaws(repeated(Studio {}, :stick, [(35ms, 0.6), (70ms, 0.4)])) == [:crowded, :crowded]
+}
+
+type Sequel = echo | inverted_echo | new_stroke
+
+// Returns a stroke with a second sound after it, whose strength is exactly `gain` of its own.
+fn followed(studio: Studio, stroke: OpenStroke, sequel: Sequel, gap: Duration, gain: F64) -> Sound {
+  first = studio.strike(stroke)
+  match sequel {
+    :echo => mixed(first, first, gap, gain)
+    :inverted_echo => mixed(first, first, gap, -gain)
+    :new_stroke => mixed(first, Studio { ..studio, seed: ~studio.seed }.strike(stroke), gap, gain)
+  }
+}
+
+type EarlyMicros = Int where 20_000 <= it <= 78_000
+type FlamMicros = Int where 25_000 <= it <= 78_000
+type WeakPercent = Int where 5 <= it <= 35
+type StrongPercent = Int where 70 <= it <= 120
+
+test "a sound that's clearly under half as strong belongs to an open stroke" (
+  seed: u64,
+  sequel: Sequel,
+  gap: EarlyMicros,
+  percent: WeakPercent,
+) {
+  stroke = each(open_stick, open_hand)
+  expect flaws(followed(Studio { seed }, stroke, sequel, 1us * gap, F64(percent) / 100.0)) == [none]
+}
+
+test "a sound that's clearly over half as strong spoils an open stroke" (
+  seed: u64,
+  sequel: Sequel,
+  gap: FlamMicros,
+  percent: StrongPercent,
+) {
+  stroke = each(open_stick, open_hand)
+  expect flaws(followed(Studio { seed }, stroke, sequel, 1us * gap, F64(percent) / 100.0))
+    == [:crowded, :crowded]
+}
+
+// Draws a stroke of 3 to 40 notes, which rings for 30 to 300 ms, and glides by up to 5%.
+fn any_stroke(edit rng: random.Rng) -> OpenStroke {
+  var hertz = List<F64>()
+  for _ in 0..3 + rng.below(38) { hertz.push(120.0 + 2000.0 * rng.float()) }
+  OpenStroke { hertz, ring: 0.03 + 0.27 * rng.float(), glide: 0.05 * rng.float() }
+}
+
+// Strength is an estimate, so a few of these may go wrong, as README.md says.
+test "however a stroke rings, at least 98% of the sounds after it are judged rightly" {
+  set_time_limit(120s)
+  (gain, expected) = each<(F64, List<Flaw?>)>((0.35, [none]), (0.7, [:crowded, :crowded]))
+  var rng = random.new(1), wrong = 0
+  for seed in 0..150 {
+    (stroke, gap) = (any_stroke(edit rng), 1us * rng.between(25_000, 78_000))
+    heard = followed(Studio { seed: u64(seed) }, stroke, Sequel.all[seed % 3], gap, gain)
+    if flaws(heard) != expected { wrong += 1 }
+  }
+
+  expect wrong <= 3
+}
+
+test "a sound's strength is that of its whole attack, and not just of its crack" {
+  (rate, gap) = (each(16_000, 44_100), each(25ms, 40ms, 70ms))
+  first = Studio { rate }.strike(open_stick)
+  click = Studio { rate, seed: 2 }.strike(OpenStroke { hertz: [] })
+  thud = Studio { rate, seed: 2 }.strike(open_hand)
+  expect flaws(mixed(first, click, gap, 0.35)) == [none]
+  expect flaws(mixed(first, thud, gap, 0.7)) == [:crowded, :crowded]
 }
 
 fn flaws_across(sounds: [Sound]) -> List<Flaw?> {
