@@ -202,31 +202,3 @@ pub fn find(sound: Sound) -> Found {
   attacks = scan(dry)
   if attacks.size <= heard.size { Found { attacks, dry } } else { Found { attacks: heard } }
 }
-
-// An attack's strength is measured over `attack_length`, against a ring that's carried on from the
-// `ring_history` before it.
-const attack_length = 10ms
-const ring_history = 80ms
-const ring_order = 64
-
-// Samples are skipped down to about this rate, so that the ring's filter spans a low note's cycle.
-// The aliasing is harmless, since a tone stays a tone, and keeps its power.
-const ring_rate = 8000
-
-// Returns an attack's amplitude, without the ring beneath it. The ring's waveform is subtracted,
-// and not its power, since a new stroke can cancel a ring as easily as add to it.
-pub fn strength(sound: Sound, attack: Int) -> F64 {
-  stride = sound.rate / ring_rate
-  before = sound.samples_in(ring_history) / stride
-  after = sound.samples_in(attack_length) / stride
-  var ring = List.filled_by(before, i => sound.sample(attack + stride * (i - before)))
-  weights = change_point.canceling_filter(ring, ring_order)[1..].reversed()
-  var energy = 0.0
-  for i in 0..after {
-    ringing = -math.dot(weights, ring.last_items(weights.size))
-    energy += (sound.sample(attack + stride * i) - ringing).powi(2)
-    ring.push(ringing)
-  }
-
-  (energy / F64(after)).sqrt()
-}

@@ -1,5 +1,6 @@
 // Finds the strokes in the teacher's example files, and sorts the clean ones from the rest.
 import math
+import ./aftersound
 import ./attacks
 import ./shape { Shape }
 import ./sound { Sound }
@@ -10,9 +11,6 @@ const clearance = power_ratio(20.0)
 
 // A file that has been normalized touches full scale without being clipped.
 const max_clipped_samples = 3
-
-// A sound this soon after a stroke belongs to it, if its attack is under half as strong.
-const reflection_time = 80ms
 
 const loudest_echo = power_ratio(-15.0)
 const faintest = power_ratio(-25.0)
@@ -62,16 +60,13 @@ fn flaw_of(analyzer: Analyzer, all_attacks: [Int], attack: Int, peak_power: F64)
   none
 }
 
-fn belongs_to(recorded: Sound, attack: Int, stroke: Int) -> Bool {
-  recorded.time_of(attack - stroke) < reflection_time
-    and 2.0 * attacks.strength(recorded, attack) < attacks.strength(recorded, stroke)
-}
-
 // Returns the attacks that aren't just the room's answer to an earlier one, each with its shape.
 fn strokes_in(analyzer: Analyzer, all_attacks: [Int]) -> List<(Int, Shape)> {
   var strokes = List<(Int, Shape)>()
   for attack in all_attacks {
-    if strokes.any(((stroke, _)) => belongs_to(analyzer.sound, attack, stroke)) { continue }
+    if strokes.any(((stroke, _)) => aftersound.belongs_to(analyzer.sound, attack, stroke)) {
+      continue
+    }
 
     measured = shape.measure(analyzer, attack)
     is_echo = strokes.last() is some((earlier_attack, earlier))

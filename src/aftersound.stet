@@ -1,0 +1,119 @@
+// Decides whether a sound just after an example is part of it. An attack's strength is the
+// amplitude of its start, without the ring beneath it.
+import math
+import ./change_point
+import ./sound { Sound }
+
+// A sound this soon after a stroke belongs to it, if its attack is under half as strong.
+const reflection_time = 80ms
+
+const attack_length = 10ms
+
+// What's left of a ring is sampled for this long, just before an attack.
+const lead_in = 3ms
+
+// A ring is learned from this much of its stroke. The little that comes before the later sound
+// can't tell close notes apart, but the same notes ring on after it.
+const ring_length = 250ms
+
+// A ring is carried on from up to `ring_memory` of its past, but not from its stroke's crack.
+const ring_memory = 17ms
+const crack_length = 6ms
+
+// Samples are skipped down to about this rate, to keep the ring's filter short. The aliasing is
+// harmless, since a tone stays a tone, and keeps its power.
+const ring_rate = 8000
+
+const crack_filter_order = 64
+
+// A crack with this much correlation to the stroke's is its echo. No two strokes are so alike.
+const min_echo_likeness = 0.8
+
+// This share of what's left over just before an attack may be left over in it too. With more, a
+// dull second stroke passes for a weak one, and with less, a rough ring passes for a stroke.
+const ring_allowance = 0.3
+
+// Predicts a sample from the earlier ones that are whole strides before it, oldest first.
+type Ring { sound: read Sound, stride: Int, weights: List<F64> }
+
+fn Ring.new(sound: Sound, stroke: Int, attack: Int) -> Ring {
+  stride = sound.rate / ring_rate
+  memory = min(max(sound.time_of(attack - stroke) - crack_length, 0s), ring_memory)
+  heard =
+    List.filled_by(sound.samples_in(ring_length) / stride, i => sound.sample(stroke + stride * i))
+  filter = change_point.canceling_filter(heard, sound.samples_in(memory) / stride)
+  Ring { sound, stride, weights: filter[1..].reversed() }
+}
+
+// Returns the amplitude that's left when the ring is carried on from `start` and subtracted. Its
+// power wouldn't do, since a new stroke can cancel a ring as easily as add to it.
+fn Ring.leftover(self, start: Int, length: Duration) -> F64 {
+  count = @sound.samples_in(length) / @stride
+  var energy = 0.0
+  for first in start..start + @stride {
+    var ring =
+      List.filled_by(@weights.size, i => @sound.sample(first + @stride * (i - @weights.size)))
+    for i in 0..count {
+      ringing = -math.dot(@weights, ring[i..])
+      energy += (@sound.sample(first + @stride * i) - ringing).powi(2)
+      ring.push(ringing)
+    }
+  }
+
+  (energy / F64(count * @stride)).sqrt()
+}
+
+// The sound from `start` on with its notes filtered out, which leaves each attack's crack.
+type Cracks { sound: read Sound, start: Int, signal: List<F64> }
+
+fn Cracks.new(sound: Sound, stroke: Int) -> Cracks {
+  (start, end) = (stroke - sound.samples_in(lead_in), stroke + sound.samples_in(ring_length))
+  filter = change_point.canceling_filter(sound.excerpt(stroke, end), crack_filter_order)
+  Cracks { sound, start, signal: change_point.surprises(sound, filter, start, end) }
+}
+
+fn Cracks.window(self, at: Int, length: Duration) -> [F64] {
+  @signal[at - @start..][..@sound.samples_in(length)]
+}
+
+// Returns how much more power there is in the `length` from this sample than just before it.
+fn Cracks.rise(self, at: Int, length: Duration) -> F64 {
+  (before, after) = (@window(at - @sound.samples_in(lead_in), lead_in), @window(at, length))
+  math.dot(after, after) / F64(after.size) - math.dot(before, before) / F64(before.size)
+}
+
+fn Cracks.strength(self, at: Int) -> F64 { max(@rise(at, attack_length), 0.0).sqrt() }
+
+// In a loud ring, an attack can be found several milliseconds before its crack.
+fn Cracks.onset_of(self, attack: Int) -> Int {
+  rises = List.filled_by(@sound.samples_in(attack_length), i => @rise(attack + i, lead_in))
+  attack + (rises.find_max_by(rise => rise) else panic("an attack has samples"))
+}
+
+fn Cracks.is_echo(self, onset: Int, stroke: Int) -> Bool {
+  (first, reach) = (@window(stroke, attack_length), @sound.samples_in(lead_in))
+  for at in onset - reach..onset + reach {
+    later = @window(at, attack_length)
+    perfect = (math.dot(first, first) * math.dot(later, later)).sqrt()
+    if math.dot(first, later).abs() > min_echo_likeness * perfect { return true }
+  }
+
+  false
+}
+
+// Returns whether an attack comes soon enough after a stroke, and is under half as strong.
+pub fn belongs_to(sound: Sound, attack: Int, stroke: Int) -> Bool {
+  if sound.time_of(attack - stroke) >= reflection_time { return false }
+  cracks = Cracks(sound, stroke)
+  onset = cracks.onset_of(attack)
+  ring = Ring(sound, stroke, onset)
+  half = ring.leftover(stroke, attack_length) / 2.0
+  leftover = ring.leftover(onset, attack_length)
+  if leftover < half { return true }
+
+  // A ring that glides or has very many notes leaves some of itself over. So a sound whose crack is
+  // weak is still weak if it's an echo, or if the ring could account for the excess.
+  if cracks.strength(onset) >= cracks.strength(stroke) / 2.0 { return false }
+  cracks.is_echo(onset, stroke)
+    or leftover - ring_allowance * ring.leftover(onset - sound.samples_in(lead_in), lead_in) < half
+}
