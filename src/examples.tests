@@ -189,6 +189,12 @@ test "a sound's strength is that of its whole attack, and not just of its crack"
   expect flaws(mixed(first, thud, gap, 0.7)) == [:crowded, :crowded]
 }
 
+test "a strong second stroke spoils an example, however soon after its echo it comes" {
+  (first, second) = each((open_stick, open_hand), (open_stick, open_stick), (open_hand, open_hand))
+  flam = mixed(Studio {}.strike(first), Studio { seed: 2 }.strike(second), 1ms * each(26..60), 0.8)
+  expect flaws(mixed(flam, flam, 25ms, 0.3)) == [:crowded, :crowded]
+}
+
 fn flaws_across(sounds: [Sound]) -> List<Flaw?> {
   takes = sounds.map(recorded => Take { file: "a.wav", sound: recorded })
   review("gin", takes).examples.map(example => example.flaw)
