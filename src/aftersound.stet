@@ -33,6 +33,10 @@ const min_echo_likeness = 0.8
 // dull second stroke passes for a weak one, and with less, a rough ring passes for a stroke.
 const ring_allowance = 0.3
 
+// A search for a hidden stroke gives a rough ring many chances to pass for one, so it allows more.
+const search_allowance = 0.8
+const search_step = 2ms
+
 // Predicts a sample from the earlier ones that are whole strides before it, oldest first.
 type Ring { sound: read Sound, stride: Int, weights: List<F64> }
 
@@ -101,19 +105,36 @@ fn Cracks.is_echo(self, onset: Int, stroke: Int) -> Bool {
   false
 }
 
-// Returns whether an attack comes soon enough after a stroke, and is under half as strong.
-pub fn belongs_to(sound: Sound, attack: Int, stroke: Int) -> Bool {
+// What a later sound is measured against.
+type Stroke { start: Int, strength: F64, ring: Ring, cracks: Cracks }
+
+// Returns whether the sound from this sample on is under half as strong as the stroke.
+fn Stroke.outweighs(self, at: Int, allowance: F64) -> Bool {
+  leftover = @ring.leftover(at, attack_length)
+  if leftover < @strength / 2.0 { return true }
+
+  // A ring that glides or has very many notes leaves some of itself over. So a sound whose crack is
+  // weak is still weak if it's an echo, or if the ring could account for the excess.
+  if @cracks.strength(at) >= @cracks.strength(@start) / 2.0 { return false }
+  ring_error = @ring.leftover(at - @ring.sound.samples_in(lead_in), lead_in)
+  leftover - allowance * ring_error < @strength / 2.0 or @cracks.is_echo(at, @start)
+}
+
+// Returns whether an attack comes soon enough after a stroke, and is under half as strong. `next`
+// is the attack after it, or the sound's end.
+pub fn belongs_to(sound: Sound, attack: Int, next: Int, stroke: Int) -> Bool {
   if sound.time_of(attack - stroke) >= reflection_time { return false }
   cracks = Cracks(sound, stroke)
   onset = cracks.onset_of(attack)
   ring = Ring(sound, stroke, onset)
-  half = ring.leftover(stroke, attack_length) / 2.0
-  leftover = ring.leftover(onset, attack_length)
-  if leftover < half { return true }
+  first = Stroke { start: stroke, strength: ring.leftover(stroke, attack_length), ring, cracks }
+  if not first.outweighs(onset, ring_allowance) { return false }
 
-  // A ring that glides or has very many notes leaves some of itself over. So a sound whose crack is
-  // weak is still weak if it's an echo, or if the ring could account for the excess.
-  if cracks.strength(onset) >= cracks.strength(stroke) / 2.0 { return false }
-  cracks.is_echo(onset, stroke)
-    or leftover - ring_allowance * ring.leftover(onset - sound.samples_in(lead_in), lead_in) < half
+  // A second stroke that's close behind a reflection isn't found as an attack of its own.
+  end = min(next - sound.samples_in(attack_length), stroke + sound.samples_in(reflection_time))
+  for at in attack..end by sound.samples_in(search_step) {
+    if not first.outweighs(at, search_allowance) { return false }
+  }
+
+  true
 }

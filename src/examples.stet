@@ -63,8 +63,9 @@ fn flaw_of(analyzer: Analyzer, all_attacks: [Int], attack: Int, peak_power: F64)
 // Returns the attacks that aren't just the room's answer to an earlier one, each with its shape.
 fn strokes_in(analyzer: Analyzer, all_attacks: [Int]) -> List<(Int, Shape)> {
   var strokes = List<(Int, Shape)>()
-  for attack in all_attacks {
-    if strokes.any(((stroke, _)) => aftersound.belongs_to(analyzer.sound, attack, stroke)) {
+  for i, attack in all_attacks {
+    next = all_attacks.get(i + 1) else analyzer.sound.samples.size
+    if strokes.any(((stroke, _)) => aftersound.belongs_to(analyzer.sound, attack, next, stroke)) {
       continue
     }
 
