@@ -26,14 +26,17 @@ const ring_rate = 8000
 
 const crack_filter_order = 64
 
-// A crack with this much correlation to the stroke's is its echo. No two strokes are so alike.
-const min_echo_likeness = 0.8
+// A crack with this much correlation to the stroke's is probably its echo.
+const min_echo_likeness = 0.9
 
 // This share of what's left over just before an attack may be left over in it too. With more, a
 // dull second stroke passes for a weak one, and with less, a rough ring passes for a stroke.
 const ring_allowance = 0.3
 
-// A search for a hidden stroke gives a rough ring many chances to pass for one, so it allows more.
+// A stroke is unlikely to land just on an echo, so more is allowed there.
+const echo_allowance = 1.0
+
+// A search for a hidden stroke gives a rough ring many chances to pass for one.
 const search_allowance = 0.8
 const search_step = 2ms
 
@@ -114,10 +117,10 @@ fn Stroke.outweighs(self, at: Int, allowance: F64) -> Bool {
   if leftover < @strength / 2.0 { return true }
 
   // A ring that glides or has very many notes leaves some of itself over. So a sound whose crack is
-  // weak is still weak if it's an echo, or if the ring could account for the excess.
+  // weak is still weak if the ring could account for the excess.
   if @cracks.strength(at) >= @cracks.strength(@start) / 2.0 { return false }
   ring_error = @ring.leftover(at - @ring.sound.samples_in(lead_in), lead_in)
-  leftover - allowance * ring_error < @strength / 2.0 or @cracks.is_echo(at, @start)
+  leftover - allowance * ring_error < @strength / 2.0
 }
 
 // Returns whether an attack comes soon enough after a stroke, and is under half as strong. `next`
@@ -128,12 +131,14 @@ pub fn belongs_to(sound: Sound, attack: Int, next: Int, stroke: Int) -> Bool {
   onset = cracks.onset_of(attack)
   ring = Ring(sound, stroke, onset)
   first = Stroke { start: stroke, strength: ring.leftover(stroke, attack_length), ring, cracks }
-  if not first.outweighs(onset, ring_allowance) { return false }
+  allowance = if first.cracks.is_echo(onset, stroke) { echo_allowance } else { ring_allowance }
+  if not first.outweighs(onset, allowance) { return false }
 
   // A second stroke that's close behind a reflection isn't found as an attack of its own.
   end = min(next - sound.samples_in(attack_length), stroke + sound.samples_in(reflection_time))
   for at in attack..end by sound.samples_in(search_step) {
-    if not first.outweighs(at, search_allowance) { return false }
+    is_judged = (at - onset).abs() <= sound.samples_in(lead_in)
+    if not is_judged and not first.outweighs(at, search_allowance) { return false }
   }
 
   true

@@ -195,6 +195,12 @@ test "a strong second stroke spoils an example, however soon after its echo it c
   expect flaws(mixed(flam, flam, 25ms, 0.3)) == [:crowded, :crowded]
 }
 
+test "a second stroke doesn't pass for a faint echo just because neither has a crack" {
+  first = Studio { rate: 44_100 }.strike(OpenStroke { ..open_stick, crack: 0.0 })
+  dull = Studio { rate: 44_100, seed: 2 }.strike(OpenStroke { ..open_hand, crack: 0.0 })
+  expect flaws(mixed(first, dull, each(30ms, 50ms, 70ms), 0.7)) == [:crowded, :crowded]
+}
+
 fn flaws_across(sounds: [Sound]) -> List<Flaw?> {
   takes = sounds.map(recorded => Take { file: "a.wav", sound: recorded })
   review("gin", takes).examples.map(example => example.flaw)
