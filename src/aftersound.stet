@@ -111,6 +111,10 @@ fn Cracks.is_echo(self, onset: Int, stroke: Int) -> Bool {
 // What a later sound is measured against.
 type Stroke { start: Int, strength: F64, ring: Ring, cracks: Cracks }
 
+fn Stroke.outweighs_crack(self, at: Int) -> Bool {
+  @cracks.strength(at) < @cracks.strength(@start) / 2.0
+}
+
 // Returns whether the sound from this sample on is under half as strong as the stroke.
 fn Stroke.outweighs(self, at: Int, allowance: F64) -> Bool {
   leftover = @ring.leftover(at, attack_length)
@@ -118,7 +122,7 @@ fn Stroke.outweighs(self, at: Int, allowance: F64) -> Bool {
 
   // A ring that glides or has very many notes leaves some of itself over. So a sound whose crack is
   // weak is still weak if the ring could account for the excess.
-  if @cracks.strength(at) >= @cracks.strength(@start) / 2.0 { return false }
+  if not @outweighs_crack(at) { return false }
   ring_error = @ring.leftover(at - @ring.sound.samples_in(lead_in), lead_in)
   leftover - allowance * ring_error < @strength / 2.0
 }
@@ -131,7 +135,11 @@ pub fn belongs_to(sound: Sound, attack: Int, next: Int, stroke: Int) -> Bool {
   onset = cracks.onset_of(attack)
   ring = Ring(sound, stroke, onset)
   first = Stroke { start: stroke, strength: ring.leftover(stroke, attack_length), ring, cracks }
-  allowance = if first.cracks.is_echo(onset, stroke) { echo_allowance } else { ring_allowance }
+
+  // Some of a loud echo is learned as part of the ring, and subtracted with it. Its crack isn't.
+  is_echo = first.cracks.is_echo(onset, stroke)
+  if is_echo and not first.outweighs_crack(onset) { return false }
+  allowance = if is_echo { echo_allowance } else { ring_allowance }
   if not first.outweighs(onset, allowance) { return false }
 
   // A second stroke that's close behind a reflection isn't found as an attack of its own.

@@ -159,6 +159,11 @@ test "a sound that's clearly over half as strong spoils an open stroke" (
     == [:crowded, :crowded]
 }
 
+test "a loud echo spoils an open stroke, even where the ring almost repeats itself" {
+  heard = followed(Studio { seed: 0 }, open_stick, :echo, 25_594us, 0.7)
+  expect flaws(heard) == [:crowded, :crowded]
+}
+
 // Draws a stroke of 3 to 40 notes, which rings for 30 to 300 ms, and glides by up to 5%.
 fn any_stroke(edit rng: random.Rng) -> OpenStroke {
   var hertz = List<F64>()
