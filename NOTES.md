@@ -2,6 +2,7 @@
 
 ## Open questions
 - There was no recording of a real sabar. Every threshold was set on synthetic drums, and should be tried on her playing, above all `misfit_allowance` in src/separation.stet, which trades wrong names for uncertain ones.
+- Rules 11 and 12 pull against each other when a ring glides, is noisy or has dozens of notes, since it can't then be fully told from a new sound. The program leans toward rule 12, because she's told of an example that's set aside, but not of a flam that's learned. Is that the right way to lean? `ring_allowance` in src/aftersound.stet sets it, and README.md says how often each rule is missed.
 
 ## Rules that must always hold
 1. A stroke is listed at the time I played it. Nothing moves it toward a grid or toward my marks.
@@ -14,6 +15,8 @@
 8. With marks, each line of the list is counted exactly once: at one place, outside the repetitions, or as the room.
 9. A sound that matches any of my types is never taken for the room.
 10. Nothing in a recording's first 2 ms is counted under one of my names.
+11. However an example rings, a sound less than 80 ms after it, and clearly under half as strong, isn't counted and doesn't spoil it.
+12. A second stroke that's clearly over half as strong still spoils an example.
 
 ## Other rules
 - Audio is WAV, with integer or floating-point samples, from 8 to 768 kHz. Files needn't share a rate. A damaged or truncated file stops the run, and so does one with more sound than its header counts.
@@ -21,7 +24,8 @@
 - An example is set aside if it's clipped, is within 250 ms of another stroke, peaks less than 20 dB above the sound before it, is cut off in its first quarter second while still ringing, is 25 dB fainter than another in its file, is a copy of an earlier clean example of its type, or is unlike the type's other examples.
 - An example that's far fainter than those in her other files still counts, since files may be recorded at different levels.
 - A copy is the same recorded stroke, even if it's been trimmed, turned up or down, or saved again with 16 bits. The first one counts. A copy with much more noise, as one in 8 bits has, may pass for another stroke.
-- Among examples, a sound less than 80 ms after a stroke belongs to that stroke if its attack is under half as strong. It isn't counted as found, and doesn't spoil the example. An attack's strength is the amplitude of its first 10 ms, without the ring beneath it.
+- Among examples, a sound less than 80 ms after a stroke belongs to that stroke if its attack is under half as strong. It isn't counted as found, and doesn't spoil the example. An attack's strength is the amplitude of its first 10 ms, without the ring beneath it. One that's over 35% and under 70% may go either way.
+- If a second stroke is hidden behind an example's reflection, it's set aside at the reflection's time.
 - A sound that follows an example within 250 ms, and is 15 dB fainter, is taken for its echo and doesn't spoil it.
 - Hidden files and folders among the examples are ignored, so a name can't start with a dot. Other files that aren't `.wav` files in a stroke's folder are reported as skipped. A link that leads out of the examples' folder stops the run.
 - A name that has a control character or one that SVG forbids, or isn't UTF-8, is refused and not altered.

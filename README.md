@@ -97,8 +97,15 @@ are right to within 2 ms, and a sharp stroke's to within a quarter of one. These
   and clipping, with peaks of more than about five times full scale, or in an 8-bit file. Most are
   marked uncertain, but they do count in the summary.
 - Among examples, a sound less than 80 ms after a stroke, and under half as strong, is part of that
-  stroke, even if you played it. One that's close to half can go either way. A later or stronger
-  reflection can still get a good example set aside, so put the microphone close to the drum.
+  stroke, even if you played it. One that's close to half, which is over 35% and under 70%, can go
+  either way. A later or stronger reflection can still get a good example set aside, so put the
+  microphone close to the drum.
+- That strength is an estimate, so it's sometimes wrong outside those limits too. After a ring that
+  glides or has dozens of notes, up to 6% of faint reflections spoiled their example, and up to a
+  third of faint clicks. After one that's mostly noise, it was about 10% and over half. Of strong
+  second strokes, up to 2% passed as weak, mostly dull ones near 70%. It was up to 8% after a noisy
+  ring, or if neither stroke had any crack. One that's very dull, is in a noisy ring, or comes
+  within about 25 ms may not be found at all.
 - A recording that starts partway through a stroke or its ring can list that stroke at time 0, as
   uncertain. It can still be named if it's listed 2 ms or more in, as after silence that was added.
 - Clipping may not be noticed if the file was resampled or compressed afterward.
