@@ -2,21 +2,24 @@
 
 ## Open questions
 - There was no recording of a real sabar. Every threshold was set on synthetic drums, and should be tried on her playing, above all `misfit_allowance` in src/separation.stet, which trades wrong names for uncertain ones.
-- Rules 11 and 12 pull against each other when a ring glides, is noisy or has dozens of notes, since it can't then be fully told from a new sound. The program leans toward rule 12, because she's told of an example that's set aside, but not of a flam that's learned. Is that the right way to lean? `ring_allowance` in src/aftersound.stet sets it, and README.md says how often each rule is missed.
 
 ## Rules that must always hold
 1. A stroke is listed at the time I played it. Nothing moves it toward a grid or toward my marks.
 2. My names come back exactly as I wrote them.
-3. A stroke that matches two types about equally is marked uncertain, and is never counted as either.
+3. A stroke that matches two types about equally is marked uncertain, and is never counted as either, unless I correct its line.
 4. If any type has fewer than three clean examples, I'm told which and why, and nothing is labeled.
 5. A stroke that's still ringing doesn't hide the next one, lend it its name, or get listed twice.
-6. The summary counts each stroke of a repetition once, and invents none.
+6. The summary counts each stroke of a repetition once, heard or added, and invents none.
 7. My recordings are never changed.
-8. With marks, each line of the list is counted exactly once: at one place, outside the repetitions, or as the room.
+8. With marks, each line of the list is counted exactly once: at one place, outside the repetitions, as the room, or as dropped.
 9. A sound that matches any of my types is never taken for the room.
-10. Nothing in a recording's first 2 ms is counted under one of my names.
+10. Nothing in a recording's first 2 ms is counted under one of my names, unless I named or added it by hand.
 11. However an example rings, a sound less than 80 ms after it, and clearly under half as strong, isn't counted and doesn't spoil it.
 12. A second stroke that's clearly over half as strong still spoils an example.
+13. A correction never moves a heard line, and changes nothing about any other line but the scale of its strength.
+14. Every correction is carried out and shown in the list, or else the run is refused.
+
+Rules 11 and 12 stand within README.md's limits. Where they pull against each other, the program leans toward setting the example aside.
 
 ## Other rules
 - Audio is WAV, with integer or floating-point samples, from 8 to 768 kHz. Files needn't share a rate. A damaged or truncated file stops the run, and so does one with more sound than its header counts.
@@ -44,4 +47,10 @@
 - A stroke can join a place that's less than 80 ms away, and prefers one with its own name, and one that's usually played. Neighboring places that are that close on average become one, unless a repetition has both. An uncertain stroke counts toward a place's timing.
 - Marks are a text file of times. They may have decimal commas, labels and `#` comment lines. After a single time, a number is its end unless a letter, `#` or `(` comes first, and anything but space between the two, as in `1 - 2`, is refused. The last repetition may end after the recording does.
 - The chart's average shows the places that were played in at least half of the repetitions, and names one only if most of its strokes agree. Without marks, each staff is four seconds.
+- A correction's 20 ms and 5 ms are measured from a line's own time, to the microsecond, and not from the rounded one that's printed.
+- A correction's name is refused if it fits two folders that differ only in the space around them or in how their accents are encoded, even if it's spelled just as one of them is.
+- `name`, `drop` and `add` are in lower case, a strength is only digits, and nothing may follow `drop`. Audacity's lines that start with a backslash are skipped only in marks.
+- A stroke that's added too close to a heard line is refused at its own line, wherever that heard line is named or dropped.
+- Of several mistakes in the corrections, the first line that's wrong in itself is given. If there's none, it's the first that doesn't fit the list or clashes with an earlier one.
+- The chart's average has no squares, even at a place where every stroke was added.
 - `--chart` replaces only an empty file, or one that starts with `<svg`.
