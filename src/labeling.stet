@@ -41,6 +41,21 @@ fn largest(amounts: [F64]) -> F64 {
   most
 }
 
+// Returns the lines with each stroke's strength worked out afresh from its amplitude.
+pub fn scaled(lines: [Line], amplitudes: [F64]) -> List<Line> {
+  require amplitudes.size == lines.size
+
+  var strongest = 0.0
+  for i, line in lines {
+    if line is :stroke(_) { strongest = max(strongest, amplitudes[i]) }
+  }
+
+  List.filled_by(lines.size, i => {
+    :stroke(stroke) = lines[i] else return lines[i]
+    :stroke(Stroke { ..stroke, strength: percent(amplitudes[i], strongest) })
+  })
+}
+
 spec fn uses_her_names(judged: Verdict, learned: Kit) -> Bool {
   every name in judged.names() {
     any stroke_type in learned.types { stroke_type.name == name }
@@ -115,46 +130,48 @@ fn lines_for(heard: [Heard]) -> List<Line> {
     }
   }
 
-  var strongest = 0.0
-  for i, one in heard {
-    if not is_room(heard, i) { strongest = max(strongest, one.amplitude) }
-  }
-
-  List.filled_by(heard.size, i => {
-    Heard { time, verdict, amplitude } = heard[i]
+  unscaled = List.filled_by(heard.size, i => {
+    Heard { time, verdict, .. } = heard[i]
     if is_room(heard, i) { return Line.room(time) }
-    :stroke(Stroke { time, verdict, strength: percent(amplitude, strongest) })
+    :stroke(Stroke { time, verdict, strength: 0 })
   })
+
+  scaled(unscaled, heard.map(one => one.amplitude))
 }
 
-pub fn label(learned: Kit, recording: Sound) -> List<Line> {
+// The uncorrected list. Every line has an amplitude, since she may name even the room's.
+pub data Labeled { lines: List<Line>, amplitudes: List<F64> } where amplitudes.size == lines.size
+
+pub fn label(learned: Kit, recording: Sound) -> Labeled {
   // There's one line for each attack, at the time of the attack's own sample.
-  claim result.size == attacks.find(recording).attacks.size
-  claim every i in 0..result.size {
-    sound.is_time_of(result[i].time(), attacks.find(recording).attacks[i], recording.rate)
+  claim result.lines.size == attacks.find(recording).attacks.size
+  claim every i in 0..result.lines.size {
+    sound.is_time_of(result.lines[i].time(), attacks.find(recording).attacks[i], recording.rate)
   }
 
   // No two lines share a time, and they're in order.
-  claim every i in 1..result.size { result[i - 1].time() < result[i].time() }
+  claim every i in 1..result.lines.size { result.lines[i - 1].time() < result.lines[i].time() }
 
-  claim every line in result {
+  claim every line in result.lines {
     if line is :stroke(stroke) { uses_her_names(stroke.verdict, learned) }
   }
 
   // Nothing in the first 2 ms is named outright.
-  claim every line in result {
+  claim every line in result.lines {
     if line is :stroke(stroke) and stroke.verdict is :named(_) { stroke.time >= 2ms }
   }
 
   // Nothing else takes a sound for the room.
-  claim lines_for returned result
+  claim lines_for returned result.lines
 
   found = attacks.find(recording)
   times = found.attacks.map(attack => recording.time_of(attack))
   evidence = weigh_all(learned, found.dry else recording, times)
-  lines_for(List.filled_by(times.size, i => Heard {
+  heard = List.filled_by(times.size, i => Heard {
     time: times[i],
     verdict: verdict_on(learned, evidence[i]).heard_at(times[i]),
     amplitude: evidence[i].closest().amplitude,
-  }))
+  })
+
+  Labeled { lines: lines_for(heard), amplitudes: heard.map(one => one.amplitude) }
 }

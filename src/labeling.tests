@@ -13,7 +13,7 @@ fn only_strokes(lines: [Line]) -> List<Stroke> {
 }
 
 fn expect_labeled(learned: Kit, studio: Studio, hits: [Hit]) {
-  expect_played(label(learned, studio.record(hits)), hits)
+  expect_played(label(learned, studio.record(hits)).lines, hits)
 }
 
 fn expect_played(lines: [Line], hits: [Hit]) {
@@ -42,7 +42,7 @@ test "in a room with echoes, each stroke is listed once under its own name" {
   for seed in 0..3 {
     hits = drum.free_phrase(u64(seed), 12)
     heard = drum.with_echoes(Studio { seed: u64(seed) }.record(hits), 0.08)
-    expect_played(label(learned, heard), hits)
+    expect_played(label(learned, heard).lines, hits)
   }
 }
 
@@ -53,7 +53,7 @@ test "both strokes of a flam are named" {
 
 test "strength follows how hard she played" {
   hits = [Hit { time: 100ms, touch: :tone }, Hit { time: 700ms, touch: :tone, force: 0.3 }]
-  strokes = only_strokes(label(drum.whole_kit(), Studio {}.record(hits)))
+  strokes = only_strokes(label(drum.whole_kit(), Studio {}.record(hits)).lines)
   expect strokes[0].strength == 100 and 22 <= strokes[1].strength <= 38
 }
 
@@ -66,7 +66,7 @@ test "a sound that she has given two names is uncertain, and the others aren't" 
   ])
 
   hits = drum.isolated(touch, 4) + [Hit { time: 2.5s, touch: :stick }]
-  strokes = only_strokes(label(learned, Studio {}.record(hits)))
+  strokes = only_strokes(label(learned, Studio {}.record(hits)).lines)
   names = strokes.map(stroke => stroke.verdict.names().sorted().join(" "))
   expect names == ["one two", "one two", "one two", "one two", "tan"]
 }
@@ -74,7 +74,7 @@ test "a sound that she has given two names is uncertain, and the others aren't" 
 test "a stroke that's half one type and half another is uncertain" {
   hand = each(Touch.bass, Touch.tone, Touch.slap)
   hits = [Hit { time: 100ms, touch: hand }, Hit { time: 100ms, touch: :stick }]
-  strokes = only_strokes(label(drum.whole_kit(), Studio {}.record(hits)))
+  strokes = only_strokes(label(drum.whole_kit(), Studio {}.record(hits)).lines)
   expect strokes.size == 1
   expect Set.of(strokes[0].verdict.names()) == Set.of<Text>([hand.name, "stick"])
 }
@@ -84,7 +84,7 @@ fn bass_only() -> Kit { kit.learn([example_set("gin", :bass, 3)]) }
 test "a beep isn't given a name, even if there's only one to give" {
   var recording = Studio {}.record([])
   for i in 2000..recording.samples.size { recording.samples[i] += F32(0.1 * (0.8 * F64(i)).sin()) }
-  strokes = only_strokes(label(bass_only(), recording))
+  strokes = only_strokes(label(bass_only(), recording).lines)
   expect strokes.map(stroke => stroke.verdict) == [:unmatched]
 }
 
@@ -103,7 +103,7 @@ test "whatever follows a stroke, just the early sounds of no type are the room" 
     :reverberation => recording = drum.Hall { late: 1ms * gap }.around(recording)
   }
 
-  printed = report.of_strokes(label(kit.learn([example_set("gin", touch, 3)]), recording))
+  printed = report.of_strokes(label(kit.learn([example_set("gin", touch, 3)]), recording).lines)
   rows = printed.lines()[2..]
   var room_end = 0s
   for i, attack in attacks.find(recording).attacks {
@@ -124,7 +124,7 @@ test "any samples at all give strokes in order, inside the recording" (
     recording.samples[4 * Int(at)] = F32(level) * (if is_faint { 1e-40 } else { 1e28 })
   }
 
-  times = label(bass_only(), recording).map(line => line.time())
+  times = label(bass_only(), recording).lines.map(line => line.time())
   expect times.all(time => 0s <= time < recording.length())
   for i in 1..times.size { expect times[i - 1] < times[i] }
 }

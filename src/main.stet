@@ -39,8 +39,14 @@ fn run(options: Options) {
 
   // What's listed, summarized and drawn is the strokes as they were labeled, whatever her marks
   // say.
-  claim before report.of_strokes(listed) { labeling.label returned listed }
-  claim before labeling.strokes_in(listed) { labeling.label returned listed }
+  claim before report.of_strokes(listed) {
+    labeling.label returned labeling.Labeled { lines: listed, .. }
+  }
+
+  claim before labeling.strokes_in(listed) {
+    labeling.label returned labeling.Labeled { lines: listed, .. }
+  }
+
   claim before report.of_repetitions(counted, _) { labeling.strokes_in returned counted }
   claim before placement.find_places(placed, marked) {
     labeling.strokes_in returned placed and marks.are_in_order(marked)
@@ -63,7 +69,7 @@ fn run(options: Options) {
     []
   }
 
-  lines = labeling.label(learned, recording)
+  lines = labeling.label(learned, recording).lines
   io.write_stdout("\n" + report.of_strokes(lines))
 
   strokes = labeling.strokes_in(lines)
