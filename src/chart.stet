@@ -29,7 +29,7 @@ fn stroke_dot(stroke: Stroke, start: Duration, length: Duration) -> Dot {
     position: (stroke.time - start).float_seconds() / length.float_seconds(),
     verdict: stroke.verdict,
     strength: F64(stroke.strength),
-    tooltip: "{report.describe(stroke.verdict)} at {report.seconds(stroke.time)} s",
+    tooltip: "{report.describe(stroke)} at {report.seconds(stroke.time)} s",
   }
 }
 

@@ -8,21 +8,29 @@ import ./sound { Sound }
 import ./spectrum
 import ./verdict { Match, Percent, Verdict }
 
-// `strength` is the stroke's amplitude, as a percentage of the strongest stroke's.
-pub data Stroke { time: Duration, verdict: Verdict, strength: Percent }
+pub type Origin = labeled | named_by_hand | added_by_hand
 
-// A line of the list. A sound that's taken for the room isn't a stroke, so it has only a time.
-pub type Line = stroke(Stroke) | room(Duration)
+// A heard stroke's `strength` is its amplitude, as a percentage of the strongest heard stroke's.
+pub data Stroke { time: Duration, verdict: Verdict, strength: Percent, origin: Origin = :labeled }
+
+// A line of the list. A sound that's taken for the room, or that she has dropped, isn't a stroke,
+// so it has only a time.
+pub type Line = stroke(Stroke) | room(Duration) | dropped(Duration)
 
 pub fn Line.time(self) -> Duration {
   match self {
     :stroke(stroke) => stroke.time
-    :room(time) => time
+    :room(time) | :dropped(time) => time
   }
 }
 
+pub fn Line.has_origin(self, origin: Origin) -> Bool {
+  self is :stroke(stroke) and stroke.origin == origin
+}
+
 pub fn strokes_in(lines: [Line]) -> List<Stroke> {
-  claim result.map(stroke => Line.stroke(stroke)) == lines.filter(line => line is not :room(_))
+  claim result.map(stroke => Line.stroke(stroke))
+    == lines.filter(line => line is not :room(_) | :dropped(_))
 
   lines.filter_map(line => if line is :stroke(stroke) { stroke } else { none })
 }

@@ -53,7 +53,7 @@ pub fn of_refusal(refusal: kit.Refusal) -> Text {
   }
 }
 
-pub fn describe(verdict: Verdict) -> Text {
+fn describe_verdict(verdict: Verdict) -> Text {
   claim if verdict is :named(name) { result == name }
 
   match verdict {
@@ -64,15 +64,33 @@ pub fn describe(verdict: Verdict) -> Text {
   }
 }
 
+pub fn describe(stroke: Stroke) -> Text {
+  words = describe_verdict(stroke.verdict)
+  match stroke.origin {
+    :labeled => words
+    :named_by_hand => "{words} (named by hand)"
+    :added_by_hand => "{words} (added by hand)"
+  }
+}
+
 fn line_row(line: Line) -> Row {
   time = seconds(line.time())
   match line {
-    :stroke(stroke) => Row { figures: [time, "{stroke.strength}"], last: describe(stroke.verdict) }
+    :stroke(stroke) => Row { figures: [time, "{stroke.strength}"], last: describe(stroke) }
     :room(_) => Row { figures: [time, "-"], last: "(taken for the room)" }
+    :dropped(_) => Row { figures: [time, "-"], last: "(dropped by hand)" }
   }
 }
 
 fn room_count(lines: [Line]) -> Int { lines.count(line => line is :room(_)) }
+
+fn dropped_count(lines: [Line]) -> Int { lines.count(line => line is :dropped(_)) }
+
+pub fn of_corrections(lines: [Line]) -> Text {
+  named = lines.count(line => line.has_origin(:named_by_hand))
+  added = lines.count(line => line.has_origin(:added_by_hand))
+  "Corrections: {named} named, {added} added, {dropped_count(lines)} dropped\n"
+}
 
 pub fn of_strokes(lines: [Line]) -> Text {
   if lines.is_empty() { return "No strokes were heard.\n" }
@@ -94,13 +112,17 @@ fn outside_count(strokes: [Stroke], repetitions: [Repetition]) -> Int {
   strokes.count(stroke => not repetitions.any(one => marks.belongs_to(stroke.time, one)))
 }
 
-// The lines at the places, outside the repetitions and taken for the room add up to the whole list.
+// The lines at the places, outside the repetitions, taken for the room and dropped add up to the
+// whole list.
 pub proof fn each_line_is_counted_once(lines: [Line], repetitions: [Repetition]) {
   require marks.are_in_order(repetitions)
 
   spec strokes = labeling.strokes_in(lines)
   claim if placement.find_places(strokes, repetitions) returns places {
-    placement.total_counted(places) + outside_count(strokes, repetitions) + room_count(lines)
+    placement.total_counted(places)
+        + outside_count(strokes, repetitions)
+        + room_count(lines)
+        + dropped_count(lines)
       == lines.size
   }
 

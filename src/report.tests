@@ -129,3 +129,31 @@ test "the heading counts the room apart from the strokes, and only if there is a
   lines = [Line.stroke(gin)] + List.filled_by(room, i => Line.room(1.03s + 1us * i))
   expect of_strokes(lines).starts_with("Strokes: 1, with 0 uncertain{ending}\n")
 }
+
+test "a corrected line says so in the list, and counts under its plain name" {
+  gin = Stroke { time: 0s, verdict: :named("gin"), strength: 100, origin: :named_by_hand }
+  lines: List<Line> = [
+    :stroke(gin),
+    :dropped(0.5s),
+    :stroke(Stroke { ..gin, time: 1s, strength: 40, origin: :added_by_hand }),
+    :dropped(1.5s),
+  ]
+
+  expect of_corrections(lines) + of_strokes(lines) == """
+    Corrections: 1 named, 1 added, 2 dropped
+    Strokes: 2, with 0 uncertain
+      time (s)  strength  stroke
+         0.000       100  gin (named by hand)
+         0.500         -  (dropped by hand)
+         1.000        40  gin (added by hand)
+         1.500         -  (dropped by hand)
+
+    """
+
+  places = placement.find_places(labeling.strokes_in(lines), marks.parse("0\n1\n2", 2s))
+  expect rows_of(of_places(places, 2)) == [["0.0", "0", "0", "70", "2/2", "gin", "×2"]]
+}
+
+test "a list with only a dropped line is still printed" {
+  expect of_strokes([:dropped(1s)]).starts_with("Strokes: 0, with 0 uncertain\n")
+}
