@@ -30,7 +30,7 @@ fn parse_seconds(text: Str) -> Duration? {
   Duration.from_float_seconds(try text.replace(",", ".").to_float())
 }
 
-fn parse_time(text: Str) -> Duration? {
+pub fn parse_time(text: Str) -> Duration? {
   (minutes, some(rest)) = text.cut(':') else return parse_seconds(text)
   seconds = try parse_seconds(rest)
   if seconds >= 1m { return none }
@@ -59,15 +59,26 @@ fn parse_mark(line: Int, words: [Str]) -> Mark {
   Mark { line, start, end: if end == start { none } else { end } }
 }
 
-fn parse_marks(text: Str) -> List<Mark> {
-  var marks = List<Mark>()
+// Returns the number and text of each line that isn't blank or a comment.
+pub fn numbered_lines(text: Str) -> List<(Int, Text)> {
+  var lines = List<(Int, Text)>()
   plain = text.trim_prefix("\u{feff}").replace("\r\n", "\n").replace("\r", "\n")
   for index, line in plain.lines() {
+    trimmed = line.trim()
+    if not (trimmed.is_empty() or trimmed.starts_with("#")) { lines.push((index + 1, trimmed)) }
+  }
+
+  lines
+}
+
+fn parse_marks(text: Str) -> List<Mark> {
+  var marks = List<Mark>()
+  for (number, line) in numbered_lines(text) {
     words = line.words().list()
 
     // Audacity writes a label's frequency range on a line that starts with a backslash.
-    if words.is_empty() or words[0].starts_with("#") or words[0] == `\` { continue }
-    marks.push(parse_mark(index + 1, words))
+    if words[0] == `\` { continue }
+    marks.push(parse_mark(number, words))
   }
 
   marks
