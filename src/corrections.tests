@@ -59,3 +59,153 @@ test "any text is read or refused" (before: Text, after: Text) {
   found = changes("{before}\n5 drop\n{start}{after}") catch _ { return }
   expect found.has(:drop)
 }
+
+// Returns an uncorrected list of strokes, given their times and amplitudes.
+fn gins(sounds: [(Duration, F64)]) -> Labeled {
+  lines =
+    sounds.map(((time, _)) => Line.stroke(Stroke { time, verdict: :named("gin"), strength: 0 }))
+  amplitudes = sounds.map(((_, amplitude)) => amplitude)
+  Labeled { lines: labeling.scaled(lines, amplitudes), amplitudes }
+}
+
+const three_gins = gins([(1s, 1000.0), (1.03s, 14.0), (2s, 7.0)])
+
+fn corrected_by(text: Str) -> List<Line> { apply(parse(text, her_names, 2m), three_gins) }
+
+test "the nearest line within 20 ms is corrected, or the earlier on a tie, and keeps its time" {
+  (typed, time) = each(("0.98", 1s), ("1.015", 1s), ("1.015001", 1.03s), ("2.02", 2s))
+  expect corrected_by("{typed} drop").filter(line => line is :dropped(_)) == [:dropped(time)]
+}
+
+test "a line that's farther, or was added, can't be corrected" {
+  time = each("0.979999", "2.020001", "3")
+  change = each("drop", "name gin")
+  expect corrected_by("3 add 9 gin\n{time} {change}") fails BadCorrection {
+    line: 2,
+    mistake: :no_line,
+  }
+}
+
+test "an added stroke is 5 ms from every line, even an added or a dropped one" {
+  expect corrected_by("1.005 add 9 gin\n1.01 add 9 gin\n0.995 add 9 gin").size == 6
+  time = each("0.995001", "2.004999", "3.004999")
+  expect corrected_by("3 add 9 gin\n{time} add 9 gin\n2 drop") fails BadCorrection {
+    line: 2,
+    mistake: :too_close,
+  }
+}
+
+test "a line can't be corrected twice, even in the same way" {
+  expect corrected_by(
+    "2.01 drop\n1 drop\n{each("2.01 drop", "1.99 name gin")}"
+  ) fails BadCorrection { line: 3, mistake: :same_line }
+}
+
+test "strengths are scaled from the amplitudes, and an added one is left out of that" {
+  lines = corrected_by("1 drop\n2 name tàn\n3 add 100 gin\n4 add 3 gin")
+  expect labeling.strokes_in(lines).map(stroke => stroke.strength) == [100, 50, 100, 3]
+}
+
+// Times come in steps of 2.5 ms, so that many are tied, or are exactly 5 or 20 ms apart.
+const step = 2500us
+
+type Gap = Int where 1 <= it <= 20
+type Offset = Int where -9 <= it <= 9
+type Kind = sure | opening | unsure | strange | room
+type Verb = name | drop | add
+
+fn labeled_from(sounds: [(Gap, Kind, u8)]) -> Labeled {
+  var lines = List<Line>(), time = 0s
+  for (gap, kind, _) in sounds {
+    stroke = Stroke { time, verdict: :unmatched, strength: 0 }
+    lines.push(match kind {
+      :sure => :stroke(Stroke { ..stroke, verdict: :named("gin") })
+      :opening => :stroke(Stroke { ..stroke, verdict: :at_start("gin") })
+      :unsure => :stroke(Stroke { ..stroke, verdict: :uncertain(["gin", "tàn"]) })
+      :strange => :stroke(stroke)
+      :room => :room(time)
+    })
+
+    time += step * gap
+  }
+
+  amplitudes = sounds.map(((_, _, level)) => F64(level) + 1.0)
+  Labeled { lines: labeling.scaled(lines, amplitudes), amplitudes }
+}
+
+// This and the next two functions are a slow model, which is written from the ticket's words.
+fn means(correction: Correction, line: Line, lines: [Line]) -> Bool {
+  distance = (line.time() - correction.time).abs()
+  correction.change is not :add(_, _) and distance <= 20ms and lines.all(other => {
+    (distance, line.time()) <= ((other.time() - correction.time).abs(), other.time())
+  })
+}
+
+fn are_allowed(corrections: [Correction], lines: [Line]) -> Bool {
+  added = corrections.filter(one => one.change is :add(_, _))
+  times = lines.map(line => line.time()) + added.map(one => one.time)
+  meant = lines.count(line => corrections.any(one => means(one, line, lines)))
+  meant + added.size == corrections.size
+    and added.all(one => times.count(time => (time - one.time).abs() < 5ms) == 1)
+}
+
+fn expect_corrected(lines: [Line], corrections: [Correction], labeled: Labeled) {
+  rulings = labeled.lines.map(line => {
+    corrections.filter(one => means(one, line, labeled.lines)).map(one => one.change)
+  })
+
+  var strongest = 0.0, expected = List<Line>()
+  for i, line in labeled.lines {
+    if rulings[i] is [:name(_)] or (rulings[i] == [] and line is :stroke(_)) {
+      strongest = max(strongest, labeled.amplitudes[i])
+    }
+  }
+
+  for i, line in labeled.lines {
+    time = line.time()
+    share = (100.0 * labeled.amplitudes[i] / strongest).round().to_int(0, 100)
+    expected.push(match (rulings[i], line, share) {
+      ([:drop], _, _) => :dropped(time)
+      ([:name(name)], _, some(strength)) =>
+        :stroke(Stroke { time, verdict: :named(name), strength, origin: :named_by_hand })
+      ([], :stroke(stroke), some(strength)) => :stroke(Stroke { ..stroke, strength })
+      else => :room(time)
+    })
+  }
+
+  for one in corrections {
+    :add(strength, name) = one.change else continue
+    added = Stroke { time: one.time, verdict: :named(name), strength, origin: :added_by_hand }
+    expected.insert(expected.count(line => line.time() < one.time), :stroke(added))
+  }
+
+  expect lines == expected
+}
+
+test "corrections are refused or carried out as the model says, in any order" (
+  sounds: List<(Gap, Kind, u8)>,
+  wishes: List<(u8, Offset, Verb)>,
+) {
+  labeled = labeled_from(sounds)
+  expect apply([], labeled) == labeled.lines
+
+  var accepted = List<Correction>()
+  for line, (pick, offset, verb) in wishes {
+    near = labeled.lines.get(Int(pick) % (sounds.size + 1))?.time() else 0s
+    change: Change = match verb {
+      :name => :name("tàn")
+      :drop => :drop
+      :add => :add(40, "gin")
+    }
+
+    tried = accepted + [Correction { line, time: (near + step * offset).abs(), change }]
+    if are_allowed(tried, labeled.lines) {
+      accepted = tried
+    } else {
+      expect apply(tried, labeled) fails BadCorrection { line: refused, .. } and refused == line
+    }
+  }
+
+  expect_corrected(apply(accepted, labeled), accepted, labeled)
+  expect apply(accepted.reversed(), labeled) == apply(accepted, labeled)
+}
