@@ -1,6 +1,7 @@
 // Draws the timing chart as SVG. Each staff has a line for each stroke type, so that the chart can
 // be read without color.
 import markup
+import math { pi }
 import ./labeling { Stroke }
 import ./marks { Repetition }
 import ./placement { Place }
@@ -20,7 +21,14 @@ const unmarked_staff_length = 4s
 const colors: List<Text> = ["#0072b2", "#d55e00", "#009e73", "#cc79a7", "#e69f00", "#56b4e9"]
 
 // A stroke on a staff, or a place's average. `position` and `spread` are fractions of the staff.
-type Dot { position: F64, verdict: Verdict, strength: F64, tooltip: Text, spread: F64 = 0.0 }
+type Dot {
+  position: F64,
+  verdict: Verdict,
+  strength: F64,
+  tooltip: Text,
+  spread: F64 = 0.0,
+  is_square: Bool = false,
+}
 
 type Staff { title: Text, start: Duration, length: Duration, dots: List<Dot> }
 
@@ -30,6 +38,7 @@ fn stroke_dot(stroke: Stroke, start: Duration, length: Duration) -> Dot {
     verdict: stroke.verdict,
     strength: F64(stroke.strength),
     tooltip: "{report.describe(stroke)} at {report.seconds(stroke.time)} s",
+    is_square: stroke.origin == :added_by_hand,
   }
 }
 
@@ -102,6 +111,13 @@ fn Layout.x(self, position: F64) -> F64 { (@left + position * @width).round_to(2
 
 fn line_y(line: Int) -> F64 { line_gap * F64(line + 1) }
 
+// A square has the area of a circle with this radius, so that it looks just as strong.
+fn square(x: F64, y: F64, radius: F64, color: Str) -> Html {
+  side = (radius * pi.sqrt()).round_to(1)
+  (left, top) = ((x - side / 2.0).round_to(2), (y - side / 2.0).round_to(2))
+  "<rect x='{left}' y='{top}' width='{side}' height='{side}' fill='{color}' stroke='{color}'/>"
+}
+
 fn Layout.draw_dot(self, dot: Dot) -> Html {
   x = @x(dot.position)
   radius = (2.0 + 0.7 * dot.strength.sqrt()).round_to(1)
@@ -112,7 +128,12 @@ fn Layout.draw_dot(self, dot: Dot) -> Html {
     line = @names.find(name) else panic("every stroke's name is in the kit")
     (y, color) = (line_y(line), colors[line % colors.size])
     fill: Str = if is_certain { color } else { "white" }
-    shapes.push("<circle cx='{x}' cy='{y}' r='{radius}' fill='{fill}' stroke='{color}'/>")
+    if dot.is_square {
+      shapes.push(square(x, y, radius, color))
+    } else {
+      shapes.push("<circle cx='{x}' cy='{y}' r='{radius}' fill='{fill}' stroke='{color}'/>")
+    }
+
     if dot.spread > 0.0 {
       (low, high) = (@x(dot.position - dot.spread), @x(dot.position + dot.spread))
       shapes.push(
@@ -157,6 +178,13 @@ fn Layout.draw_staff(self, staff: Staff, top: F64) -> Html {
   "<g transform='translate(0 {top})'>\n{parts}</g>\n"
 }
 
+// This has a line of its own, since the rest of the key can fill the chart's width.
+fn square_key(staffs: [Staff]) -> Html {
+  if not staffs.any(staff => staff.dots.any(dot => dot.is_square)) { return "" }
+  words = "A square is a stroke that was added by hand, so its time was not measured."
+  "<text x='{margin}' y='74' fill='#666'>{words}</text>"
+}
+
 pub fn draw(
   title: Str,
   names: [Text],
@@ -187,7 +215,7 @@ pub fn draw(
       viewBox="0 0 {width} {height}" font-family="sans-serif" font-size="13" xml:space="preserve">
     <rect width="{width}" height="{height}" fill="white"/>
     <text x="{margin}" y="36" font-size="20" font-weight="bold">{title}</text>
-    <text x="{margin}" y="58" fill="#666">{key}</text>
+    <text x="{margin}" y="58" fill="#666">{key}</text>{square_key(staffs)}
     {drawn}</svg>
 
     """

@@ -50,3 +50,28 @@ test "a place isn't drawn as certain when its one name is in the minority" {
   average = svg.cut_text("Repetition 1").0
   expect average.count("fill='white' stroke") == 1 and average.count(">?<") == 1
 }
+
+const added_gin = Stroke { ..gin_at(1s), origin: :added_by_hand }
+
+test "an added stroke is a square, centered where its circle would be" {
+  expect drawing([gin_at(1s)]).contains("<circle cx='325' cy='20' r='9'")
+  svg = drawing([added_gin])
+  expect svg.contains(
+    "(added by hand) at 1.000 s</title><rect x='317' y='12' width='16' height='16'"
+  )
+  expect circles(svg) == [] and svg.contains("A square")
+}
+
+test "an added stroke is like any other in the average" {
+  svg = drawing([added_gin], [Repetition { start: 0s, end: 2s }])
+  (average, some(own)) = svg.cut_text("Repetition 1") else panic("there's a repetition")
+  expect circles(average) == [480.0] and not average.contains("<rect x=")
+  expect own.count("<rect x=") == 1 and not own.contains("<circle") and not svg.contains(">?<")
+}
+
+test "the key has no square unless one is drawn" {
+  named = Stroke { ..gin_at(2s), origin: :named_by_hand }
+  svg = drawing([added_gin, named], [Repetition { start: 2s, end: 3s }])
+  expect not svg.contains("square") and not svg.contains("<rect x=")
+  expect svg.contains("<title>gin (named by hand) at 2.000 s</title><circle")
+}
