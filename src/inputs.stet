@@ -1,7 +1,9 @@
 // Reads the teacher's files.
 import io
 import ./clipping
+import ./corrections
 import ./examples { ExampleSet, Take }
+import ./labeling { Labeled, Line }
 import ./marks { Repetition }
 import ./sound { Sound }
 import ./wav
@@ -18,9 +20,29 @@ pub fn read_sound(path: Path) -> Sound {
   decoded
 }
 
+fn bad_line(path: Path, line: Int, reason: Str) -> BadInput {
+  BadInput { message: "{path.text()}: line {line}: {reason}" }
+}
+
 pub fn read_marks(path: Path, recording_length: Duration) -> List<Repetition> {
   marks.parse(io.read_text(path), recording_length) catch marks.BadMark(bad) {
-    fail BadInput { message: "{path.text()}: line {bad.line}: {bad.mistake.message}" }
+    fail bad_line(path, bad.line, bad.mistake.message)
+  }
+}
+
+// Returns the list as it's corrected by the file at `path`.
+pub fn corrected(
+  path: Path,
+  labeled: Labeled,
+  names: [Text],
+  recording_length: Duration,
+) -> List<Line> {
+  text = io.read_text(path)
+  corrections.apply(
+    corrections.parse(text, names, recording_length),
+    labeled,
+  ) catch corrections.BadCorrection(bad) {
+    fail bad_line(path, bad.line, bad.mistake.message)
   }
 }
 

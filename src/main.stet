@@ -17,9 +17,11 @@ data Options {
   recording: cli.File?,  // the WAV file to label. Without it, only the examples are checked
   marks: cli.File?,  // a text file of the times at which repetitions start, and the last one ends
   chart: cli.File?,  // where to save a timing chart, as SVG
+  corrections: cli.File?,  // a text file of the lines to name, drop or add in the list
 }
   where recording is not none or (marks is none and chart is none),
-    "--marks and --chart need a RECORDING"
+    "--marks and --chart need a RECORDING",
+    recording is not none or corrections is none, "--corrections needs a RECORDING"
 
 Options is cli.Cli { examples as "EXAMPLES", recording as "RECORDING" }
 
@@ -37,14 +39,23 @@ fn run(options: Options) {
 
   claim before labeling.label(accepted, _) { kit.learn returned accepted }
 
-  // What's listed, summarized and drawn is the strokes as they were labeled, whatever her marks
-  // say.
+  // What's listed, summarized and drawn is the strokes as they were labeled, with her corrections
+  // if she gave any, whatever her marks say.
+  claim before inputs.corrected(_, uncorrected, _, _) { labeling.label returned uncorrected }
   claim before report.of_strokes(listed) {
-    labeling.label returned labeling.Labeled { lines: listed, .. }
+    if options.corrections is none {
+      labeling.label returned labeling.Labeled { lines: listed, .. }
+    } else {
+      inputs.corrected returned listed
+    }
   }
 
   claim before labeling.strokes_in(listed) {
-    labeling.label returned labeling.Labeled { lines: listed, .. }
+    if options.corrections is none {
+      labeling.label returned labeling.Labeled { lines: listed, .. }
+    } else {
+      inputs.corrected returned listed
+    }
   }
 
   claim before report.of_repetitions(counted, _) { labeling.strokes_in returned counted }
@@ -69,7 +80,15 @@ fn run(options: Options) {
     []
   }
 
-  lines = labeling.label(learned, recording).lines
+  names = learned.types.map(stroke_type => stroke_type.name)
+  labeled = labeling.label(learned, recording)
+  lines = if options.corrections is some(file) {
+    inputs.corrected(file.path(), labeled, names, recording.length())
+  } else {
+    labeled.lines
+  }
+
+  if options.corrections is not none { io.write_stdout("\n" + report.of_corrections(lines)) }
   io.write_stdout("\n" + report.of_strokes(lines))
 
   strokes = labeling.strokes_in(lines)
@@ -84,7 +103,6 @@ fn run(options: Options) {
 
   if options.chart is some(file) {
     title = printf.replace_control_chars(file_name(recording_file.text()))
-    names = learned.types.map(stroke_type => stroke_type.name)
     chart_file.save(file.path(), chart.draw(title, names, strokes, repetitions, places).xml())
   }
 }
