@@ -39,6 +39,8 @@ fn first_word(text: Str) -> (Str, Str) {
 fn spelling(name: Str) -> Text { unicode.nfc(unicode.trim(name)) }
 
 fn find_name(line: Int, typed: Str, names: [Text]) -> Text {
+  claim if succeeds { names.has(result) }
+
   match names.filter(name => spelling(name) == spelling(typed)) {
     [] => fail BadCorrection { line, mistake: :unknown_name }
     [only] => only
@@ -80,8 +82,23 @@ pub fn parse(text: Str, names: [Text], recording_length: Duration) -> List<Corre
   corrections
 }
 
+// The line at this index is the nearest, or the earlier on a tie, and is at most 20 ms away.
+spec fn is_target(lines: [Line], time: Duration, at: Int) -> Bool {
+  line = lines.get(at) else return false
+  distance = (line.time() - time).abs()
+  distance <= 20ms and every i, other in lines {
+    if i < at {
+      distance < (other.time() - time).abs()
+    } else {
+      distance <= (other.time() - time).abs()
+    }
+  }
+}
+
 // Returns the index of the line that a name or a drop at this time applies to.
 fn target(lines: [Line], time: Duration) -> Int? {
+  claim every at in 0..lines.size { (result == at) == is_target(lines, time, at) }
+
   nearest = try lines.find_min_by(line => (line.time() - time).abs())
   if (lines[nearest].time() - time).abs() <= reach { nearest } else { none }
 }
@@ -101,9 +118,90 @@ fn has_gap_at(lines: [Line], time: Duration) -> Bool {
   lines.all(line => (line.time() - time).abs() >= min_gap)
 }
 
+spec fn shows(line: Line, change: Change) -> Bool {
+  :stroke(stroke) = line else return line is :dropped(_) and change is :drop
+  match change {
+    :name(name) => stroke.origin == :named_by_hand and stroke.verdict == :named(name)
+    :drop => false
+    :add(strength, name) => stroke.origin == :added_by_hand
+      and stroke.verdict == :named(name)
+      and stroke.strength == strength
+  }
+}
+
+spec fn applies_to(correction: Correction, lines: [Line], at: Int) -> Bool {
+  correction.change is not :add(_, _) and is_target(lines, correction.time, at)
+}
+
+spec fn are_apart(added: [Line], heard: [Line]) -> Bool {
+  every i, line in added {
+    (every other in heard { other.time() != line.time() })
+      and every earlier in 0..i { added[earlier].time() != line.time() }
+  }
+}
+
+fn merged(heard: [Line], added: [Line]) -> List<Line> {
+  proved require labeling.is_in_order(heard) and are_apart(added, heard)
+  claim result.size == heard.size + added.size
+  claim every line in heard { result.has(line) }
+  claim every line in added { result.has(line) }
+  claim labeling.is_in_order(result)
+
+  (heard + added).sorted_by(line => line.time())
+}
+
 pub fn apply(corrections: [Correction], labeled: Labeled) -> List<Line> {
+  proved require labeling.is_in_order(labeled.lines)
+
+  // A line that she hasn't corrected changes in nothing but its strength.
+  claim if succeeds {
+    every at, was in labeled.lines {
+      (any one in corrections { applies_to(one, labeled.lines, at) })
+        or any line in result { labeling.is_same_but_for_strength(line, was) }
+    }
+  }
+
+  // A name or a drop is shown at the time of the line that it applies to, and an added stroke at
+  // exactly her time.
+  claim if succeeds {
+    every one in corrections {
+      if one.change is :add(_, _) {
+        any line in result { shows(line, one.change) and line.time() == one.time }
+      } else {
+        any at, was in labeled.lines {
+          applies_to(one, labeled.lines, at)
+            and any line in result { shows(line, one.change) and line.time() == was.time() }
+        }
+      }
+    }
+  }
+
+  // Only an added stroke makes a new line. The lines are in order, and no two share a time.
+  claim if succeeds {
+    result.size == labeled.lines.size + corrections.count(one => one.change is :add(_, _))
+  }
+
+  claim if succeeds { labeling.is_in_order(result) }
+
   var heard = copy labeled.lines, added = List<Line>(), corrected = Set<Int>()
-  for correction in corrections {
+  for done, correction in corrections {
+    invariant every at, was in labeled.lines { heard[at].time() == was.time() }
+    invariant every at, was in labeled.lines {
+      heard[at] == was or any one in corrections { applies_to(one, labeled.lines, at) }
+    }
+
+    invariant every one in corrections[..done] {
+      if one.change is :add(_, _) {
+        any line in added { shows(line, one.change) and line.time() == one.time }
+      } else {
+        any at in 0..heard.size {
+          applies_to(one, labeled.lines, at) and corrected.has(at) and shows(heard[at], one.change)
+        }
+      }
+    }
+
+    invariant are_apart(added, labeled.lines)
+
     Correction { line, time, change } = correction
     if change is :add(_, _) {
       if not (has_gap_at(labeled.lines, time) and has_gap_at(added, time)) {
@@ -119,5 +217,5 @@ pub fn apply(corrections: [Correction], labeled: Labeled) -> List<Line> {
     }
   }
 
-  (labeling.scaled(heard, labeled.amplitudes) + added).sorted_by(line => line.time())
+  merged(labeling.scaled(heard, labeled.amplitudes), added)
 }

@@ -37,6 +37,13 @@ pub fn corrected(
   names: [Text],
   recording_length: Duration,
 ) -> List<Line> {
+  proved require labeling.is_in_order(labeled.lines)
+  claim before corrections.apply(wanted, uncorrected) {
+    corrections.parse returned wanted and identical(uncorrected, labeled)
+  }
+
+  claim if succeeds { corrections.apply returned result }
+
   text = io.read_text(path)
   corrections.apply(
     corrections.parse(text, names, recording_length),

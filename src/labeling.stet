@@ -28,6 +28,12 @@ pub fn Line.has_origin(self, origin: Origin) -> Bool {
   self is :stroke(stroke) and stroke.origin == origin
 }
 
+pub spec fn is_in_order(lines: [Line]) -> Bool {
+  every later in 0..lines.size {
+    every earlier in 0..later { lines[earlier].time() < lines[later].time() }
+  }
+}
+
 pub fn strokes_in(lines: [Line]) -> List<Stroke> {
   claim result.map(stroke => Line.stroke(stroke))
     == lines.filter(line => line is not :room(_) | :dropped(_))
@@ -49,9 +55,18 @@ fn largest(amounts: [F64]) -> F64 {
   most
 }
 
+pub spec fn is_same_but_for_strength(line: Line, was: Line) -> Bool {
+  match (line, was) {
+    (:stroke(now), :stroke(then)) => now == Stroke { ..then, strength: now.strength }
+    else => line == was
+  }
+}
+
 // Returns the lines with each stroke's strength worked out afresh from its amplitude.
 pub fn scaled(lines: [Line], amplitudes: [F64]) -> List<Line> {
   require amplitudes.size == lines.size
+  claim result.size == lines.size
+  claim every i, line in lines { is_same_but_for_strength(result[i], line) }
 
   var strongest = 0.0
   for i, line in lines {
@@ -158,7 +173,7 @@ pub fn label(learned: Kit, recording: Sound) -> Labeled {
   }
 
   // No two lines share a time, and they're in order.
-  claim every i in 1..result.lines.size { result.lines[i - 1].time() < result.lines[i].time() }
+  claim is_in_order(result.lines)
 
   claim every line in result.lines {
     if line is :stroke(stroke) { uses_her_names(stroke.verdict, learned) }

@@ -126,6 +126,7 @@ pub proof fn each_line_is_counted_once(lines: [Line], repetitions: [Repetition])
       == lines.size
   }
 
+  prove strokes.size + room_count(lines) + dropped_count(lines) == lines.size
   placement.repetitions_share_out_the_strokes(strokes, repetitions)
 }
 
