@@ -45,7 +45,7 @@ each repetition's first time from the list of strokes.
 
 | In the report | It means |
 |-|-|
-| strength | The stroke's amplitude without what rings under it. The strongest stroke is 100. |
+| strength | The stroke's amplitude without what rings under it. The strongest heard stroke is 100. |
 | `pin / gin (uncertain)` | These types match about equally. The closest is first. |
 | `gin (uncertain: at the very start)` | It matches this type, but it's in the first 2 ms, so it may be only a ring. |
 | `(uncertain: matches no type)` | Something was heard, but it's like none of your examples. |
@@ -55,6 +55,50 @@ each repetition's first time from the list of strokes.
 | played | How many repetitions have a stroke there. |
 
 The exit code is 1 if the examples are refused, and 2 if an option or a file can't be used.
+
+## Correcting a take
+
+Read the list, write what's wrong with it in a text file, and run the command again with
+`--corrections`. To try that on the demo, save this as demo/fix.txt:
+
+    # Times are written as in marks, and the lines can be in any order.
+    0.682 name pin
+    0.8 drop
+    0.95 add 40 pax
+
+Then run:
+
+    ./sabar demo/examples demo/phrase.wav --marks demo/marks.txt --chart demo/chart.svg \
+      --corrections demo/fix.txt
+
+The report now has:
+
+    Corrections: 1 named, 1 added, 1 dropped
+
+    Strokes: 24, with 0 uncertain
+      time (s)  strength  stroke
+         0.498       100  gin
+         0.682        27  pin (named by hand)
+         0.797         -  (dropped by hand)
+         0.950        40  pax (added by hand)
+         …
+
+| Write | To |
+|-|-|
+| `TIME name NAME` | Make a line a stroke of that type, even if it was uncertain, in the first 2 ms, or taken for the room. It keeps its measured amplitude. |
+| `TIME drop` | Leave a line out of the counts, the summary and the chart. |
+| `TIME add STRENGTH NAME` | List a missed stroke at exactly that time, with a whole strength from 1 to 100. It must be before the recording's end, and at least 5 ms from every other line, even an added or dropped one. It's a square on its own staff of the chart. |
+
+`name` and `drop` apply to the nearest line of the uncorrected list, or the earlier on a tie. It must
+be at most 20 ms away, and it keeps its own time. A name is the rest of the line, and must fit exactly
+one of your folders. Its case matters, but not the space around it or how its accents are encoded.
+
+Named and added strokes count like any others. The heard strokes are scaled again, so that the
+strongest one after your corrections is 100. Nothing else is judged again, so the room after a
+dropped stroke is still the room.
+
+A line that breaks these rules, or corrects a listed line a second time, stops the run with its line
+number and the reason. No list is printed, and no chart is saved.
 
 ## How it works
 
@@ -72,10 +116,11 @@ Each proof covers the runs that finish. That the program never crashes is only t
 
 | About | Proved | Only tested |
 |-|-|-|
-| Times | Each attack that's found becomes one line of the list, at its own sample's time to the microsecond. Lines are in order, and no two share a time. The list is given them all unchanged, and the summary and the chart all but the room's, whatever your marks say. | That an attack is found where you played, and nowhere else. Printing and drawing its time. |
+| Times | Each attack that's found becomes one line of the list, at its own sample's time to the microsecond. Lines are in order, and no two share a time. The list is given them all, changed only by your corrections, and the summary and the chart all but the room's and the dropped ones, whatever your marks say. | That an attack is found where you played, and nowhere else. Printing and drawing its time. |
 | Names | Learning and labeling pass your names on unchanged. | Reading them, and writing them in the report, a refusal and the chart. |
-| Uncertain strokes | Given the types' scores, a stroke that matches any type is uncertain between types exactly when two or more come close to the best, and gets one name only if no other type fits as well. Nothing that's listed in the first 2 ms is named outright. A place counts under each name just the strokes that were given it outright, and its average gets one name only if most of its strokes have it. | The scores, whether a sound matches any type, that each stroke gets its own verdict, and how a verdict is printed and drawn. |
-| The room | Given which sounds match a type, one that does is never taken for the room. One that doesn't is taken for it exactly when it's less than 80 ms after one that does. The counts at the places, outside the repetitions and for the room add up to the list's lines. | Whether a sound matches a type, that the room never sets the strength of 100, and printing those counts. |
+| Uncertain strokes | Given the types' scores, a stroke that matches any type is uncertain between types exactly when two or more come close to the best, and gets one name only if no other type fits as well. Labeling names nothing in the first 2 ms outright. A place counts under each name just the strokes that were given it outright or by hand, and its average gets one name only if most of its strokes have it. | The scores, whether a sound matches any type, that each stroke gets its own verdict, and how a verdict is printed and drawn. |
+| The room | Given which sounds match a type, one that does is never taken for the room. Before your corrections, one that doesn't is taken for it exactly when it's less than 80 ms after one that does. The counts at the places, outside the repetitions, for the room and for dropped lines add up to the list's lines. | Whether a sound matches a type, that the room never sets the strength of 100, and printing those counts. |
+| Corrections | Unless the run is refused, every correction that was read is in the list: a name or a drop at the time of the nearest line within 20 ms, and an added stroke with your own time and strength. Every heard line keeps its time, and one that you didn't correct changes in nothing but its strength. Only an added stroke makes a new line. | Reading the file, and matching a name to its folder. Which corrections are refused, including the 5 ms rule, and that good ones aren't. Scaling the strengths, and how corrections are printed and drawn. |
 | Examples | They're refused exactly when there's no type, or a type has fewer than three that were judged clean, and then labeling never begins. No two of a type's clean examples have identical spectra. | Judging an example, which includes noticing clipping, its own reflections, or a copy that was trimmed or turned down. Finding every type's folder. |
 | The summary | Repetitions never overlap. A repetition has the strokes from 60 ms before its start. Each but the last keeps them up to its end, or to 60 ms before the next starts if that's sooner. Each of those strokes is in exactly one place, no other stroke is in any, and no place has two from one repetition. | Reading your marks, whether the last repetition keeps its final 60 ms, which place a stroke joins, and the printed figures. Those are compared with ones that are worked out separately, on generated playing with pauses. |
 | Your files | Saving the chart is the only way that a file is changed, and it follows a check that it replaces nothing but an SVG or an empty file. | That check. The limit to the `--chart` file is enforced at run time. |
