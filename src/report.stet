@@ -65,6 +65,8 @@ fn describe_verdict(verdict: Verdict) -> Text {
 }
 
 pub fn describe(stroke: Stroke) -> Text {
+  claim if stroke.origin == :labeled and stroke.verdict is :named(name) { result == name }
+
   words = describe_verdict(stroke.verdict)
   match stroke.origin {
     :labeled => words
