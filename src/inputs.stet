@@ -4,7 +4,7 @@ import ./clipping
 import ./corrections
 import ./examples { ExampleSet, Take }
 import ./labeling { Labeled, Line }
-import ./marks { Repetition }
+import ./marks
 import ./sound { Sound }
 import ./wav
 
@@ -24,7 +24,7 @@ fn bad_line(path: Path, line: Int, reason: Str) -> BadInput {
   BadInput { message: "{path.text()}: line {line}: {reason}" }
 }
 
-pub fn read_marks(path: Path, recording_length: Duration) -> List<Repetition> {
+pub fn read_marks(path: Path, recording_length: Duration) -> marks.Written {
   marks.parse(io.read_text(path), recording_length) catch marks.BadMark(bad) {
     fail bad_line(path, bad.line, bad.mistake.message)
   }

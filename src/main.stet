@@ -74,10 +74,10 @@ fn run(options: Options) {
 
   recording_file = options.recording else return
   recording = inputs.read_sound(recording_file.path())
-  repetitions = if options.marks is some(file) {
+  written = if options.marks is some(file) {
     inputs.read_marks(file.path(), recording.length())
   } else {
-    []
+    marks.Written {}
   }
 
   names = learned.types.map(stroke_type => stroke_type.name)
@@ -92,6 +92,7 @@ fn run(options: Options) {
   io.write_stdout("\n" + report.of_strokes(lines))
 
   strokes = labeling.strokes_in(lines)
+  repetitions = written.repetitions
   places = placement.find_places(strokes, repetitions)
   if not repetitions.is_empty() {
     io.write_stdout("\n" + report.of_repetitions(strokes, repetitions))

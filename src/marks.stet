@@ -38,7 +38,7 @@ pub fn parse_time(text: Str) -> Duration? {
 }
 
 // A mark with no end of its own runs to the next one.
-type Mark { line: Int, start: Duration, end: Duration? }
+pub data Mark { line: Int, start: Duration, end: Duration? }
 
 // A number with only punctuation before it, as in "1 - 2", was meant as an end.
 fn is_label(text: Str) -> Bool {
@@ -102,33 +102,50 @@ spec fn keeps_its_strokes(repetition: Repetition, next_start: Duration) -> Bool 
   }
 }
 
-pub fn parse(text: Str, recording_length: Duration) -> List<Repetition> {
-  claim if succeeds { not result.is_empty() and are_in_order(result) }
+// Every mark starts a repetition, except a closing one.
+fn repetition_count(marks: [Mark]) -> Int {
+  is_closed = marks.size >= 2 and marks.last_items(2).all(mark => mark.end is none)
+  if is_closed { marks.size - 1 } else { marks.size }
+}
+
+fn repetition_at(marks: [Mark], index: Int) -> Repetition {
+  Mark { line, start, .. } = marks[index]
+
+  // A closing mark counts as a start, since she may finish on the downbeat there, or play on.
+  next_start = marks.get(index + 1)?.start
+  end = marks[index].end else next_start else fail BadMark { line, mistake: :no_end }
+  if not (0s <= start < end) { fail BadMark { line, mistake: :out_of_order } }
+
+  pause = next_start.map(next => next - end) else anticipation
+  Repetition { start, end, handover: anticipation - pause.clamp(0s, anticipation) }
+}
+
+// Her marks as she wrote them, and the repetitions that they make.
+pub data Written { marks: List<Mark> = [], repetitions: List<Repetition> = [] }
+
+pub fn parse(text: Str, recording_length: Duration) -> Written {
+  claim if succeeds {
+    not result.repetitions.is_empty() and are_in_order(result.repetitions)
+  }
 
   // A stroke between a repetition's marks stays in it, unless it's just ahead of the next one.
   claim if succeeds {
-    every i in 1..result.size { keeps_its_strokes(result[i - 1], result[i].start) }
+    every i in 1..result.repetitions.size {
+      keeps_its_strokes(result.repetitions[i - 1], result.repetitions[i].start)
+    }
   }
 
   marks = parse_marks(text)
   var repetitions = List<Repetition>()
-  for i, mark in marks {
-    line = mark.line
-    is_closing = i > 0 and i == marks.size - 1 and mark.end is none and marks[i - 1].end is none
-    if is_closing { break }
-
-    // A closing mark counts as a start, since she may finish on the downbeat there, or play on.
-    next_start = marks.get(i + 1)?.start
-    end = mark.end else next_start else fail BadMark { line, mistake: :no_end }
+  for i in 0..repetition_count(marks) {
+    Mark { line, start, .. } = marks[i]
+    repetition = repetition_at(marks, i)
     earliest = repetitions.last()?.end else 0s
-    if not (earliest <= mark.start < end) { fail BadMark { line, mistake: :out_of_order } }
-    if mark.start >= recording_length { fail BadMark { line, mistake: :after_recording } }
-
-    pause = next_start.map(start => start - end) else anticipation
-    handover = anticipation - pause.clamp(0s, anticipation)
-    repetitions.push(Repetition { start: mark.start, end, handover })
+    if start < earliest { fail BadMark { line, mistake: :out_of_order } }
+    if start >= recording_length { fail BadMark { line, mistake: :after_recording } }
+    repetitions.push(repetition)
   }
 
   if repetitions.is_empty() { fail BadMark { line: 1, mistake: :no_end } }
-  repetitions
+  Written { marks, repetitions }
 }

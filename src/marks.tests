@@ -1,5 +1,5 @@
 fn spans(text: Str) -> List<(Duration, Duration)> {
-  parse(text, 2m).map(repetition => (repetition.start, repetition.end))
+  parse(text, 2m).repetitions.map(repetition => (repetition.start, repetition.end))
 }
 
 test "each mark ends one repetition and starts the next" {
@@ -28,8 +28,8 @@ test "a mistake is reported with its line" {
 }
 
 test "any text is read or refused" (before: Text, after: Text) {
-  repetitions = parse("{before}\n5\n6 {after}", 2m) catch _ { return }
-  expect not repetitions.is_empty()
+  written = parse("{before}\n5\n6 {after}", 2m) catch _ { return }
+  expect not written.repetitions.is_empty()
 }
 
 test "an end isn't taken for a label" {

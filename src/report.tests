@@ -150,7 +150,7 @@ test "a corrected line says so in the list, and counts under its plain name" {
 
     """
 
-  places = placement.find_places(labeling.strokes_in(lines), marks.parse("0\n1\n2", 2s))
+  places = placement.find_places(labeling.strokes_in(lines), marks.parse("0\n1\n2", 2s).repetitions)
   expect rows_of(of_places(places, 2)) == [["0.0", "0", "0", "70", "2/2", "gin", "×2"]]
 }
 
