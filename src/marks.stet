@@ -6,8 +6,9 @@ import unicode
 const anticipation = 60ms
 
 // `handover` is the last part of a repetition, in which a stroke is an early start of the next.
+// It's longer than `anticipation` only if the next one's start was moved to before this one's end.
 pub data Repetition { start: Duration, end: Duration, handover: Duration = anticipation }
-  where 0s <= start < end and 0s <= handover <= anticipation
+  where 0s <= start < end and 0s <= handover
 
 pub fn Repetition.length(self) -> Duration { @end - @start }
 
@@ -20,6 +21,7 @@ pub table Mistake | message: Str {
   out_of_order    | "marks have to be in order, and repetitions can't overlap"
   after_recording | "this repetition starts after the recording ends"
   no_end          | "a repetition needs a mark at its start and another at its end"
+  moved_to_end    | "once the marks are moved, this repetition's start is no longer before its end"
 }
 
 pub data BadMark { line: Int, mistake: Mistake }
@@ -117,7 +119,11 @@ fn repetition_at(marks: [Mark], index: Int) -> Repetition {
   if not (0s <= start < end) { fail BadMark { line, mistake: :out_of_order } }
 
   pause = next_start.map(next => next - end) else anticipation
-  Repetition { start, end, handover: anticipation - pause.clamp(0s, anticipation) }
+  Repetition { start, end, handover: max(anticipation - pause, 0s) }
+}
+
+pub fn repetitions_of(marks: [Mark]) -> List<Repetition> {
+  List.filled_by(repetition_count(marks), index => repetition_at(marks, index))
 }
 
 // Her marks as she wrote them, and the repetitions that they make.
