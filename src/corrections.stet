@@ -38,13 +38,13 @@ fn first_word(text: Str) -> (Str, Str) {
 // A folder's name may have space around it too. Case matters, so this isn't `unicode.name_key`.
 fn spelling(name: Str) -> Text { unicode.nfc(unicode.trim(name)) }
 
-fn find_name(line: Int, typed: Str, names: [Text]) -> Text {
+pub fn find_name(typed: Str, names: [Text]) -> Text {
   claim if succeeds { names.has(result) }
 
   match names.filter(name => spelling(name) == spelling(typed)) {
-    [] => fail BadCorrection { line, mistake: :unknown_name }
+    [] => fail Mistake.unknown_name
     [only] => only
-    else => fail BadCorrection { line, mistake: :ambiguous_name }
+    else => fail Mistake.ambiguous_name
   }
 }
 
@@ -53,16 +53,16 @@ fn parse_strength(text: Str) -> Percent? {
   if number == 0 { none } else { Percent.of(number) }
 }
 
-fn parse_change(line: Int, text: Str, names: [Text]) -> Change {
+fn parse_change(text: Str, names: [Text]) -> Change {
   match first_word(text) {
-    ("name", name) => :name(find_name(line, name, names))
+    ("name", name) => :name(find_name(name, names))
     ("drop", "") => :drop
     ("add", rest) => {
       (digits, name) = first_word(rest)
-      strength = parse_strength(digits) else fail BadCorrection { line, mistake: :not_a_strength }
-      :add(strength, find_name(line, name, names))
+      strength = parse_strength(digits) else fail Mistake.not_a_strength
+      :add(strength, find_name(name, names))
     }
-    else => fail BadCorrection { line, mistake: :not_a_change }
+    else => fail Mistake.not_a_change
   }
 }
 
@@ -71,7 +71,7 @@ pub fn parse(text: Str, names: [Text], recording_length: Duration) -> List<Corre
   for (line, written) in marks.numbered_lines(text) {
     (first, rest) = first_word(written)
     time = marks.parse_time(first) else fail BadCorrection { line, mistake: :not_a_time }
-    change = parse_change(line, rest, names)
+    change = parse_change(rest, names) catch mistake { fail BadCorrection { line, mistake } }
     if change is :add(_, _) and time >= recording_length {
       fail BadCorrection { line, mistake: :after_recording }
     }

@@ -3,8 +3,9 @@ import io
 import ./clipping
 import ./corrections
 import ./examples { ExampleSet, Take }
-import ./labeling { Labeled, Line }
-import ./marks
+import ./labeling { Labeled, Line, Stroke }
+import ./marks { Mark }
+import ./opening
 import ./sound { Sound }
 import ./wav
 
@@ -26,6 +27,20 @@ fn bad_line(path: Path, line: Int, reason: Str) -> BadInput {
 
 pub fn read_marks(path: Path, recording_length: Duration) -> marks.Written {
   marks.parse(io.read_text(path), recording_length) catch marks.BadMark(bad) {
+    fail bad_line(path, bad.line, bad.mistake.message)
+  }
+}
+
+// Returns the name that she gave to --opens-with, as its folder spells it.
+pub fn opening_name(typed: Str, names: [Text]) -> Text {
+  corrections.find_name(typed, names) catch mistake {
+    fail BadInput { message: "--opens-with: {mistake.message}" }
+  }
+}
+
+// Moves the marks that were read from `path`.
+pub fn moved_marks(path: Path, written: [Mark], strokes: [Stroke], name: Str) -> opening.Moved {
+  opening.move_marks(written, strokes, name) catch marks.BadMark(bad) {
     fail bad_line(path, bad.line, bad.mistake.message)
   }
 }

@@ -16,14 +16,18 @@ data Options {
   examples: cli.File,  // a folder that holds, for each stroke, a folder of WAV files with its name
   recording: cli.File?,  // the WAV file to label. Without it, only the examples are checked
   marks: cli.File?,  // a text file of the times at which repetitions start, and the last one ends
+  opens_with: cli.AnyText?,  // move each mark onto the nearest stroke of this type, within 100 ms
   chart: cli.File?,  // where to save a timing chart, as SVG
   corrections: cli.File?,  // a text file of the lines to name, drop or add in the list
 }
   where recording is not none or (marks is none and chart is none),
     "--marks and --chart need a RECORDING",
-    recording is not none or corrections is none, "--corrections needs a RECORDING"
+    recording is not none or corrections is none, "--corrections needs a RECORDING",
+    marks is not none or opens_with is none, "--opens-with needs --marks"
 
-Options is cli.Cli { examples as "EXAMPLES", recording as "RECORDING" }
+Options is cli.Cli {
+  examples as "EXAMPLES", recording as "RECORDING", opens_with as "--opens-with NAME"
+}
 
 // Her files are only ever read. Saving the chart is the one way that any file is changed.
 claim never uses files except [files.read, chart_file.save]
@@ -81,6 +85,7 @@ fn run(options: Options) {
   }
 
   names = learned.types.map(stroke_type => stroke_type.name)
+  opening_name = options.opens_with.map(typed => inputs.opening_name(typed.text(), names))
   labeled = labeling.label(learned, recording)
   lines = if options.corrections is some(file) {
     inputs.corrected(file.path(), labeled, names, recording.length())
@@ -88,11 +93,18 @@ fn run(options: Options) {
     labeled.lines
   }
 
+  strokes = labeling.strokes_in(lines)
+  moved = if options.marks is some(file) and opening_name is some(name) {
+    inputs.moved_marks(file.path(), written.marks, strokes, name)
+  } else {
+    none
+  }
+
   if options.corrections is not none { io.write_stdout("\n" + report.of_corrections(lines)) }
   io.write_stdout("\n" + report.of_strokes(lines))
+  if moved is some(outcome) { io.write_stdout("\n" + report.of_marks(outcome)) }
 
-  strokes = labeling.strokes_in(lines)
-  repetitions = written.repetitions
+  repetitions = moved?.repetitions else written.repetitions
   places = placement.find_places(strokes, repetitions)
   if not repetitions.is_empty() {
     io.write_stdout("\n" + report.of_repetitions(strokes, repetitions))

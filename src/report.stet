@@ -5,6 +5,7 @@ import ./examples { ExampleSet }
 import ./kit
 import ./labeling { Line, Stroke }
 import ./marks { Repetition }
+import ./opening
 import ./placement { Place }
 import ./verdict { Verdict }
 
@@ -108,6 +109,13 @@ pub fn of_strokes(lines: [Line]) -> Text {
     Row { figures: ["time (s)", "strength"], last: "stroke" },
     lines.map(line => line_row(line)),
   )
+}
+
+pub fn of_marks(moved: opening.Moved) -> Text {
+  total = moved.marks.size
+  var text = "Marks: {total - moved.left.size} of {total} on {moved.name}\n"
+  for time in moved.left { text.add("  Left at {seconds(time)} s.\n") }
+  text
 }
 
 fn outside_count(strokes: [Stroke], repetitions: [Repetition]) -> Int {
