@@ -26,6 +26,10 @@ fn bad_line(path: Path, line: Int, reason: Str) -> BadInput {
 }
 
 pub fn read_marks(path: Path, recording_length: Duration) -> marks.Written {
+  claim if succeeds {
+    marks.are_in_order(result.repetitions) and marks.follow_each_other(result.marks, overlap: 0s)
+  }
+
   marks.parse(io.read_text(path), recording_length) catch marks.BadMark(bad) {
     fail bad_line(path, bad.line, bad.mistake.message)
   }
@@ -40,6 +44,8 @@ pub fn opening_name(typed: Str, names: [Text]) -> Text {
 
 // Moves the marks that were read from `path`.
 pub fn moved_marks(path: Path, written: [Mark], strokes: [Stroke], name: Str) -> opening.Moved {
+  proved require marks.follow_each_other(written, overlap: 0s)
+
   opening.move_marks(written, strokes, name) catch marks.BadMark(bad) {
     fail bad_line(path, bad.line, bad.mistake.message)
   }

@@ -8,6 +8,7 @@ import ./inputs
 import ./kit
 import ./labeling
 import ./marks
+import ./opening
 import ./placement
 import ./report
 
@@ -61,6 +62,24 @@ fn run(options: Options) {
       inputs.corrected returned listed
     }
   }
+
+  // Her own marks are moved onto the listed strokes, and only if she asks for that.
+  claim if options.opens_with is none { opening.move_marks never called }
+  claim before opening.move_marks(tapped, candidates, chosen) {
+    inputs.read_marks returned marks.Written { marks: tapped, .. }
+      and labeling.strokes_in returned candidates
+      and inputs.opening_name returned chosen
+  }
+
+  // The places, the repetitions and the chart then all use the moved marks.
+  claim before placement.find_places(_, marked) {
+    if options.opens_with is not none {
+      opening.move_marks returned opening.Moved { repetitions: marked, .. }
+    }
+  }
+
+  claim before report.of_repetitions(_, marked) { placement.find_places(_, marked) returned _ }
+  claim before chart.draw(_, _, _, marked, _) { placement.find_places(_, marked) returned _ }
 
   claim before report.of_repetitions(counted, _) { labeling.strokes_in returned counted }
   claim before placement.find_places(placed, marked) {

@@ -86,20 +86,57 @@ fn parse_marks(text: Str) -> List<Mark> {
   marks
 }
 
-spec fn is_before(repetition: Repetition, next_start: Duration) -> Bool {
-  repetition.end <= next_start and repetition.end - repetition.handover <= next_start - 60ms
-}
-
-pub spec fn are_in_order(repetitions: [Repetition]) -> Bool {
-  every later in 0..repetitions.size {
-    every earlier in 0..later { is_before(repetitions[earlier], repetitions[later].start) }
+// The starts are in order, and no end is more than `overlap` past a later start.
+pub spec fn follow_each_other(marks: [Mark], overlap: Duration) -> Bool {
+  every later in 0..marks.size {
+    every earlier in 0..later {
+      marks[earlier].start <= marks[later].start
+        and if marks[earlier].end is some(end) { end - marks[later].start <= overlap }
+    }
   }
 }
 
-spec fn keeps_its_strokes(repetition: Repetition, next_start: Duration) -> Bool {
+spec fn never_overlap(repetitions: [Repetition]) -> Bool {
+  every later in 0..repetitions.size {
+    every earlier in 0..later { repetitions[earlier].end <= repetitions[later].start }
+  }
+}
+
+spec fn hands_over_to(repetition: Repetition, next_start: Duration) -> Bool {
+  repetition.end - repetition.handover <= next_start - 60ms
+}
+
+// All of a repetition's strokes come before those of any later one.
+pub spec fn are_in_order(repetitions: [Repetition]) -> Bool {
+  every later in 0..repetitions.size {
+    every earlier in 0..later {
+      hands_over_to(repetitions[earlier], repetitions[later].start)
+    }
+  }
+}
+
+// A stroke between a repetition's marks stays in it, unless it's just ahead of the next one.
+pub spec fn keeps_its_strokes(repetition: Repetition, next_start: Duration) -> Bool {
   every time: Duration {
     if repetition.start <= time < repetition.end and time < next_start - 60ms {
       belongs_to(time, repetition)
+    }
+  }
+}
+
+pub spec fn keep_their_strokes(repetitions: [Repetition]) -> Bool {
+  every i, one in repetitions {
+    keeps_its_strokes(one, repetitions.get(i + 1)?.start else one.end)
+  }
+}
+
+// A repetition runs from each mark to its own end, or else to the next mark if there is one.
+pub spec fn run_between(repetitions: [Repetition], marks: [Mark]) -> Bool {
+  repetitions.size <= marks.size and every i, mark in marks {
+    if (mark.end else marks.get(i + 1)?.start) is some(end) {
+      repetitions.get(i) is some(one) and one.start == mark.start and one.end == end
+    } else {
+      repetitions.size == i
     }
   }
 }
@@ -123,6 +160,10 @@ fn repetition_at(marks: [Mark], index: Int) -> Repetition {
 }
 
 pub fn repetitions_of(marks: [Mark]) -> List<Repetition> {
+  proved require follow_each_other(marks, overlap: 100ms)
+  claim if succeeds { run_between(result, marks) }
+  claim if succeeds { are_in_order(result) and keep_their_strokes(result) }
+
   List.filled_by(repetition_count(marks), index => repetition_at(marks, index))
 }
 
@@ -134,12 +175,11 @@ pub fn parse(text: Str, recording_length: Duration) -> Written {
     not result.repetitions.is_empty() and are_in_order(result.repetitions)
   }
 
-  // A stroke between a repetition's marks stays in it, unless it's just ahead of the next one.
   claim if succeeds {
-    every i in 1..result.repetitions.size {
-      keeps_its_strokes(result.repetitions[i - 1], result.repetitions[i].start)
-    }
+    never_overlap(result.repetitions) and follow_each_other(result.marks, overlap: 0s)
   }
+
+  claim if succeeds { keep_their_strokes(result.repetitions) }
 
   marks = parse_marks(text)
   var repetitions = List<Repetition>()

@@ -28,7 +28,8 @@ pub proof fn no_stroke_is_in_two_repetitions(time: Duration, repetitions: [Repet
 }
 
 pub proof fn no_stroke_is_lost_at_a_mark(time: Duration, first: Repetition, second: Repetition) {
-  require first.end == second.start, first.start <= time < second.end - 60ms
+  require marks.keeps_its_strokes(first, second.start)
+  require first.end >= second.start, first.start <= time < second.end - second.handover
   claim belongs_to(time, first) or belongs_to(time, second)
 }
 
