@@ -40,8 +40,8 @@ outright, since the ring of a stroke from before the recording began can look ju
 **Marks** are optional. Write the time at which each repetition starts on a line of its own, as `4.25`
 or `1:04.25`, and then the time at which the last one ends. If you pause between repetitions, write
 a start and an end on each line, as `4.25 6.5`. Audacity's exported labels work as they are.
-Placement is measured from your marks, so a mark that's off shows up as spread. To avoid that, copy
-each repetition's first time from the list of strokes.
+Placement is measured from your marks, so a mark that's off shows up as spread. To avoid that, use
+[`--opens-with`](#moving-your-marks-onto-the-opening-stroke).
 
 | In the report | It means |
 |-|-|
@@ -55,6 +55,30 @@ each repetition's first time from the list of strokes.
 | played | How many repetitions have a stroke there. |
 
 The exit code is 1 if the examples are refused, and 2 if an option or a file can't be used.
+
+## Moving your marks onto the opening stroke
+
+Marks that you tap while listening are a little off. Name the stroke that opens the phrase, and
+they're moved onto it:
+
+    ./sabar demo/examples demo/phrase.wav --marks demo/marks.txt --opens-with gin
+
+The list of strokes stays the same. The repetitions, the places and the chart use the moved marks,
+and the report says how many are on that stroke, and which were left:
+
+    Marks: 4 of 5 on gin
+      Left at 5.503 s.
+
+Each start, and the closing mark if there is one, moves to the nearest stroke of that type, or the
+earlier on a tie. If that's over 100 ms away, the mark is left. The stroke must have the name
+outright or by hand, after your corrections, and the name is matched as in corrections.
+
+An end that you wrote on the same line as its start stays where it is. If the next start moves to
+before that end, the strokes that they'd share are counted only in the later repetition.
+
+The run stops if the name doesn't fit exactly one type, or if a repetition's start would no longer
+be before its end, as when two marks in a row move onto one stroke. No list is printed, and no chart
+is saved.
 
 ## Correcting a take
 
@@ -122,7 +146,8 @@ Each proof covers the runs that finish. That the program never crashes is only t
 | The room | Given which sounds match a type, one that does is never taken for the room. Before your corrections, one that doesn't is taken for it exactly when it's less than 80 ms after one that does. The counts at the places, outside the repetitions, for the room and for dropped lines add up to the list's lines. | Whether a sound matches a type, that the room never sets the strength of 100, and printing those counts. |
 | Corrections | Unless the run is refused, every correction that was read is in the list: a name or a drop at the time of the nearest line within 20 ms, and an added stroke with your own time and strength. Every heard line keeps its time, and one that you didn't correct changes in nothing but its strength. Only an added stroke makes a new line. | Reading the file, and matching a name to its folder. Which corrections are refused, including the 5 ms rule, and that good ones aren't. Scaling the strengths, and how corrections are printed and drawn. |
 | Examples | They're refused exactly when there's no type, or a type has fewer than three that were judged clean, and then labeling never begins. No two of a type's clean examples have identical spectra. | Judging an example, which includes noticing clipping, its own reflections, or a copy that was trimmed or turned down. Finding every type's folder. |
-| The summary | Repetitions never overlap. A repetition has the strokes from 60 ms before its start. Each but the last keeps them up to its end, or to 60 ms before the next starts if that's sooner. Each of those strokes is in exactly one place, no other stroke is in any, and no place has two from one repetition. | Reading your marks, whether the last repetition keeps its final 60 ms, which place a stroke joins, and the printed figures. Those are compared with ones that are worked out separately, on generated playing with pauses. |
+| Moving marks | A mark moves only onto a listed stroke of the type that you gave, and never by more than 100 ms. Unless the run is refused, it goes to the nearest such stroke, or the earlier on a tie, and is among those left exactly when there's none. A written end stays. The repetitions, the places and the chart are given the moved marks, and the list is given the same lines as without the option. | Matching the name to its folder. Which runs are refused, and that good ones aren't. Counting and printing the marks. |
+| The summary | The repetitions that you write never overlap, and no stroke is in two, even after marks are moved. A repetition has the strokes from 60 ms before its start. Each but the last keeps them up to its end, or to 60 ms before the next starts if that's sooner. Each of those strokes is in exactly one place, no other stroke is in any, and no place has two from one repetition. | Reading your marks, whether the last repetition keeps its final 60 ms, which place a stroke joins, and the printed figures. Those are compared with ones that are worked out separately, on generated playing with pauses. |
 | Your files | Saving the chart is the only way that a file is changed, and it follows a check that it replaces nothing but an SVG or an empty file. | That check. The limit to the `--chart` file is enforced at run time. |
 
 Everything else is only tested, including the factorization, the strengths, and that a ring, an echo
