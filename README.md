@@ -136,19 +136,25 @@ cores, and 1 GB of memory, or 1.7 GB if it has echoes.
 
 ## What's proved and what's tested
 
-Each proof covers the runs that finish. That the program never crashes is only tested.
+The proofs cover what the program works out, in the runs that finish. For every rule below, these
+are only tested:
+- Reading your files, and matching a name that you typed to its folder.
+- Printing the report and its counts, and drawing the chart.
+- Which marks and corrections are refused, and that good ones aren't.
+- That the program never crashes.
 
 | About | Proved | Only tested |
 |-|-|-|
-| Times | Each attack that's found becomes one line of the list, at its own sample's time to the microsecond. Lines are in order, and no two share a time. The list is given them all, changed only by your corrections, and the summary and the chart all but the room's and the dropped ones, whatever your marks say. | That an attack is found where you played, and nowhere else. Printing and drawing its time. |
-| Names | Learning and labeling pass your names on unchanged. | Reading them, and writing them in the report, a refusal and the chart. |
-| Uncertain strokes | Given the types' scores, a stroke that matches any type is uncertain between types exactly when two or more come close to the best, and gets one name only if no other type fits as well. Labeling names nothing in the first 2 ms outright. A place counts under each name just the strokes that were given it outright or by hand, and its average gets one name only if most of its strokes have it. | The scores, whether a sound matches any type, that each stroke gets its own verdict, and how a verdict is printed and drawn. |
-| The room | Given which sounds match a type, one that does is never taken for the room. Before your corrections, one that doesn't is taken for it exactly when it's less than 80 ms after one that does. The counts at the places, outside the repetitions, for the room and for dropped lines add up to the list's lines. | Whether a sound matches a type, that the room never sets the strength of 100, and printing those counts. |
-| Corrections | Unless the run is refused, every correction that was read is in the list: a name or a drop at the time of the nearest line within 20 ms, and an added stroke with your own time and strength. Every heard line keeps its time, and one that you didn't correct changes in nothing but its strength. Only an added stroke makes a new line. | Reading the file, and matching a name to its folder. Which corrections are refused, including the 5 ms rule, and that good ones aren't. Scaling the strengths, and how corrections are printed and drawn. |
-| Examples | They're refused exactly when there's no type, or a type has fewer than three that were judged clean, and then labeling never begins. No two of a type's clean examples have identical spectra. | Judging an example, which includes noticing clipping, its own reflections, or a copy that was trimmed or turned down. Finding every type's folder. |
-| Moving marks | A mark moves only onto a listed stroke of the type that you gave, and never by more than 100 ms. Unless the run is refused, it goes to the nearest such stroke, or the earlier on a tie, and is among those left exactly when there's none. A written end stays. The repetitions, the places and the chart are given the moved marks, and the list is given the same lines as without the option. | Matching the name to its folder. Which runs are refused, and that good ones aren't. Counting and printing the marks. |
-| The summary | The repetitions that you write never overlap, and no stroke is in two, even after marks are moved. A repetition has the strokes from 60 ms before its start. Each but the last keeps them up to its end, or to 60 ms before the next starts if that's sooner. Each of those strokes is in exactly one place, no other stroke is in any, and no place has two from one repetition. | Reading your marks, whether the last repetition keeps its final 60 ms, which place a stroke joins, and the printed figures. Those are compared with ones that are worked out separately, on generated playing with pauses. |
-| Your files | Saving the chart is the only way that a file is changed, and it follows a check that it replaces nothing but an SVG or an empty file. | That check. The limit to the `--chart` file is enforced at run time. |
+| Times | Each sound that's found gets one line of the list, at the time where it was found, to the microsecond. Lines are in order, and no two share a time. Only your corrections change the list, and your marks never do. The summary and the chart start from that list, without the room's lines and the dropped ones. | That a sound is found where you played, and nowhere else. |
+| Names | Learning and labeling pass your names on unchanged. | |
+| Uncertain strokes | A stroke that matches any type is uncertain between types exactly when two or more score at or near the best. It gets one name only if no other type fits as well. Nothing in the first 2 ms is named outright, except by hand. A place counts under each name just the strokes that have it outright or by hand. The chart's average gives a place one name only if most of its strokes have it. | The scores, and that each stroke is judged by its own. Whether a sound matches any type. Which types an uncertain stroke lists, and their order. |
+| The room | Before your corrections, a sound is taken for the room exactly when it matches no type, and is less than 80 ms after one that does. | Whether a sound matches a type. That the room never sets the strength of 100. |
+| Corrections | Every correction is in the list, unless the run is refused. A name or a drop applies to the nearest line within 20 ms, and an added stroke has your own time and strength. Every heard line keeps its time, and one that you didn't correct changes in nothing but its strength. Only an added stroke makes a new line. | That an added stroke is at least 5 ms from every other line. Scaling the strengths. |
+| Examples | They're refused exactly when there's no type, or a type has fewer than three that were judged clean. Labeling then never begins. No two of a type's clean examples have identical spectra. | Judging an example, which includes noticing clipping, its own reflections, or a copy that was trimmed or turned down. Finding every type's folder. |
+| Moving marks | A mark moves only onto a listed stroke of the type that you gave, and never by more than 100 ms. It goes to the nearest one, or the earlier on a tie. It counts as left exactly when none is that close. An end that you wrote beside its start stays. The repetitions, the places and the chart are given the moved marks, and the list stays the same. | |
+| Repetitions | They never overlap unless marks are moved, and even then no stroke is in two. A repetition has the strokes from 60 ms before its start. It keeps them up to its end, or to 60 ms before the next starts if that's sooner, but the last may lose its final 60 ms. | Without `--opens-with`, that the summary and the chart get just the repetitions that you marked. When the last one loses its final 60 ms. |
+| The summary | Each stroke of a repetition is in exactly one place, and no other stroke is in any. No place has two from one repetition. The lines at the places, outside the repetitions, taken for the room and dropped add up to the whole list. | Which place a stroke joins, and each place's figures, such as its spread. |
+| Your files | Saving the chart is the only way that a file is changed, and the file that it would replace is checked first. | That the check lets only an SVG or an empty file be replaced. The limit to the `--chart` file is enforced at run time. |
 
 Everything else is only tested, including the factorization, the strengths, and that a ring, an echo
 or a clipped peak isn't listed as a stroke.
