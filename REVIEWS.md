@@ -75,3 +75,97 @@ Each of these was seen, and README.md or NOTES.md allows it.
   lines of no type to 24 strokes. They're uncertain, but such lines count in the summary.
 - **With only one type, other strokes can get its name outright.** Given only gin's examples, four
   of the demo phrase's twenty other strokes were named gin.
+
+## 2027-01-08, again, at 2d68747
+
+Two more bugs, both with faint sounds between the strokes. The code hasn't changed since the review
+above, so its two are still open.
+
+### What was tried
+All of the audio was synthetic.
+- Recordings from 8 to 768 kHz, at extreme levels, filtered, saturated, gated, limited, faded in,
+  retuned, or cut just after a stroke. Stereo with a dead, noisy, clipped or inverted channel.
+- Random and repeated strokes from 80 to 300 ms apart, and their strengths under a ring at many
+  phases. Rings that are long, glide or beat. Ticks, count-ins and a type with no examples.
+- Examples that were clipped, crowded, gated, or cut at either end, with and without faint taps
+  between them. One type with 400 examples, and an hour with twelve types.
+- 200 random phrases against their known places, with flams, dropped strokes and a drifting tempo.
+- Charts saved to links, folders and devices, and odd file names as their titles. Empty, silent and
+  one-sample recordings.
+
+### Bugs
+To repeat them, make the demo as in README.md, save this as demo/faint.py, and run
+`python3 demo/faint.py`. A very soft tàn stands for a tap or a tick.
+
+    import array, random, sys, wave
+    sys.path.insert(0, "test")
+    import demo
+    rng = random.Random(1)
+    def save(path, hits, gain):
+        mix = [rng.gauss(0, 0.0003) for _ in range(int(hits[-1][0] + 2) * demo.RATE)]
+        for time, name, force in hits:
+            for at, level in enumerate(demo.render(name, rng), round(time * demo.RATE)):
+                mix[at] += force * level
+        with wave.open(path, "wb") as file:
+            file.setparams((1, 2, demo.RATE, 0, "NONE", ""))
+            file.writeframes(array.array("h", (max(-32768, min(32767, round(gain * x))) for x in mix)))
+    takes = [hit for i in range(4) for hit in [(0.3 + 2 * i, "gin", 1), (1.7 + 2 * i, "tàn", 0.03)]]
+    save("demo/fine.wav", takes, 9000)
+    save("demo/hot.wav", takes, 32000)
+    phrase = [(0.5 + 1.2 * (i + at), name, force) for i in range(4) for at, name, force in demo.PHRASE]
+    for count in 60, 80:
+        save(f"demo/ticks{count}.wav", phrase + [(7 + i, "tàn", 0.005) for i in range(count)], 9000)
+
+**1. If a file's real strokes are all set aside, its faint taps are learned in their place, and the
+type isn't refused.** hot.wav has four gins that are recorded too loud, each followed by a tap
+that's over 30 dB fainter.
+
+    cp -r demo/examples demo/kit
+    cp demo/hot.wav demo/kit/gin/take.wav
+    ./sabar demo/kit demo/phrase.wav
+
+- Right: gin has no clean example, so the exit code is 1 and nothing is labeled, by SPEC.md and
+  rule 4. NOTES.md sets aside an example that's "25 dB fainter than another in its file". In
+  fine.wav, which is the same playing recorded lower, these taps are set aside for just that.
+- Seen: the gins are set aside as clipped, but gin has `8` found and `4` clean, and the exit code is
+  0. In the phrase, every gin is `(uncertain: matches no type)`, and every tàn is uncertain between
+  tàn and gin.
+- Taps were also accepted when the real strokes were set aside for being 150 ms apart.
+
+**2. Very faint sounds are listed and named outright, once there are enough of them.** Each file has
+24 strokes, and then a tick every second, as when the recorder is left running near a clock. The
+ticks are over 40 dB below even the softest stroke.
+
+    ./sabar demo/examples demo/ticks60.wav
+    ./sabar demo/examples demo/ticks80.wav
+
+- Right: 24 strokes in both. NOTES.md says that "a sound that's 35 dB below the recording's firm
+  strokes isn't listed", and README.md gives no such limit.
+- Seen: 24 with 60 ticks, but `Strokes: 104, with 0 uncertain` with 80. Every tick has a line, such
+  as `7.000  0  tàn`.
+- It reaches the summary. With ticks during the playing too, a slow phrase had its six places. With
+  90 more seconds of ticks after the closing mark, it had ten, and the four new ones read `tàn ×4`,
+  played 4/4.
+
+### For the owner to decide
+Each of these was seen. Either the documents leave it open, or the input may not be realistic.
+- **A metronome's beeps get her names outright**, and not "matches no type". In a count-in, beeps of
+  880 and 1000 Hz were pax, 2000 Hz was tàn, and 440 Hz was pin.
+- **A last repetition that she breaks off is stretched to the whole phrase.** With five whole ones
+  and a marked half, its strokes joined the wrong places, as in `pax ×5, tàn ×1`, and two spreads
+  rose to 16 and 18 ms, where the others were 4 to 7.
+- **Strokes that she leaves out at first can skew a place.** With tàn and pin exactly 70 ms apart, no
+  tàn in the first repetition and no pin in the second, one place was `tàn ×9, pin ×1`, with a spread
+  of 22 ms. The playing had none.
+- **An example that's cut off passes as clean if silence follows it.** Gins that were cut at 60 ms
+  were refused, but accepted with half a second of digital silence added. The phrase was still
+  labeled rightly. Cut at 30 ms, they left every gin in it uncertain.
+- **Strength is rough under a ring of the same type.** One and the same gin was 78 alone, and from 65
+  to 100 when it came about 100 ms after another.
+- **A ring whose notes all beat in step can be listed again**, against rule 5. At 10 beats a second,
+  120 strokes had 4 to 15 extra lines, and with longer rings good examples were set aside. That
+  hardly happened when each note beat at its own rate.
+- **A hard noise gate, a fast limiter or dropouts add lines**, from 7 to 28 on 60 strokes, and up to
+  three of them were named outright. README.md's limits don't mention these.
+- **More types take much longer.** An hour with twelve types and 34,800 strokes took two minutes, with
+  its chart. README.md gives about 15 seconds for an hour.
