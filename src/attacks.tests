@@ -1,11 +1,16 @@
+import ./demo { Beat, Voice }
 import ./drum { Hit, Studio, Touch }
 
 fn expect_found(studio: Studio, hits: [Hit]) { expect_found_in(studio.record(hits), hits) }
 
 fn expect_found_in(recorded: Sound, hits: [Hit]) {
+  expect_found_at(recorded, hits.map(hit => hit.time))
+}
+
+fn expect_found_at(recorded: Sound, played: [Duration]) {
   times = find(recorded).attacks.map(sample => recorded.time_of(sample))
-  expect times.size == hits.size
-  for i, hit in hits { expect (times[i] - hit.time).abs() <= 2ms }
+  expect times.size == played.size
+  for i, time in played { expect (times[i] - time).abs() <= 2ms }
 }
 
 test "each stroke of a free phrase is found once, within 2 ms" {
@@ -188,4 +193,17 @@ test "silence at the start only delays the strokes, whatever noise follows it" (
 test "hum that cuts in after a few silent samples isn't a stroke" {
   samples = List.filled(10, F32(0)) + List.filled_by(8000, i => F32(0.02 * (0.02 * F64(i)).cos()))
   expect find(Sound { rate: 16_000, samples }).attacks == []
+}
+
+fn expect_heard(recorded: Sound, beats: [Beat]) {
+  expect_found_at(recorded, beats.map(beat => beat.time))
+}
+
+type RunGapMicros = Int where 55_000 <= it <= 100_000
+
+// The middle of such a run is over a second from any pause, as it would be in a far longer one.
+test "every stroke of a long, fast run is found" (gap: RunGapMicros, seed: u64) {
+  voices = [each(Voice.gin, Voice.pin), each(Voice.all)]
+  beats = demo.run(voices, 1us * gap, 3s / (1us * gap))
+  expect_heard(demo.record(seed, beats), beats)
 }
