@@ -9,7 +9,7 @@
 2. My names come back exactly as I wrote them.
 3. A stroke that matches two types about equally is marked uncertain, and is never counted as either, unless I correct its line.
 4. If any type has fewer than three clean examples, I'm told which and why, and nothing is labeled.
-5. A stroke that's still ringing doesn't hide the next one, lend it its name, or get listed twice.
+5. A stroke that's still ringing doesn't hide the next one, lend it its name, or get listed twice, in a long run as in a short one.
 6. The summary counts each stroke of a repetition once, heard or added, and invents none.
 7. My recordings are never changed.
 8. With marks, each line of the list is counted exactly once: at one place, outside the repetitions, as the room, or as dropped.

@@ -37,20 +37,28 @@ const band_floor = power_ratio(-55.0)
 const block_frames = 40
 const nearby_blocks = 10
 
+// Even in the narrowest band, the mean power of noise is only about this many times its median.
+const max_mean_to_median = 1.4
+
 // A rise this far below the sound's firm attacks is a creak or a click.
 const faintest = power_ratio(-35.0)
 
 // `sharpness` adds up the bands' rises in decibels, and `power` adds up what they gain.
 type Rise { sharpness: F64, power: F64 }
 
-// Returns the level of the steady noise in each block: twice each band's mean in the quietest block
-// nearby. Without it, noise that happens to dip would seem to rise afterward.
+// Returns a band's mean power in a block, without any cracks. In a fast run every block has one,
+// and the strokes would otherwise be taken for noise, and hide each other.
+fn steady_power(powers: [F64]) -> F64 {
+  median = powers.sorted_by(power => power)[powers.size / 2]
+  min(math.sum(powers) / F64(powers.size), max_mean_to_median * median)
+}
+
+// Returns the level of the steady noise in each block: twice each band's power in the quietest
+// block nearby. Without it, noise that happens to dip would seem to rise afterward.
 fn noise_levels(frames: [Spectrum]) -> List<Spectrum> {
-  means = frames.chunks(block_frames).map(block => {
-    List.filled_by(
-      block[0].size,
-      band => math.sum_of(block, frame => frame[band]) / F64(block.size),
-    )
+  means = parallel.filled_by(frames.size.ceil_div(block_frames), number => {
+    block = frames[number * block_frames..].first_items(block_frames)
+    List.filled_by(block[0].size, band => steady_power(block.map(frame => frame[band])))
   })
 
   List.filled_by(means.size, block => {
