@@ -64,6 +64,12 @@ test "faint taps don't count as examples, even if they outnumber the strokes" {
   expect flaws(Studio { hiss: 0.00001 }.record(hits)) == [:faint, :faint, :faint, none]
 }
 
+test "a faint tap that's already set aside keeps its reason" {
+  taps = [100ms, 250ms].map(time => Hit { time, touch: :stick, force: 0.03 })
+  hits = taps + [Hit { time: 1s, touch: :bass }]
+  expect flaws(Studio { hiss: 0.00001 }.record(hits)) == [:crowded, :crowded, none]
+}
+
 test "a quarter of a second of a stroke is enough" {
   var recorded = Studio {}.record(drum.isolated(:bass, 1))
   recorded.samples.truncate(recorded.samples_in(349ms))

@@ -234,6 +234,59 @@ test "clipped examples are refused, even if they were turned down afterward" wit
   })
 }
 
+// Plays slaps at these times and then a tap that's about 30 dB fainter, three times over.
+fn with_taps(strokes: [Duration]) -> Sound {
+  Studio { hiss: 0.000_01 }.record([0ms, 900ms, 1800ms].flat_map(start => {
+    tap = Hit { time: start + 700ms, touch: :stick, force: 0.03 }
+    strokes.map(time => Hit { time: start + time, touch: :slap }) + [tap]
+  }))
+}
+
+test "the taps between clipped strokes aren't learned in their place" with scenarios {
+  with_examples(() => {
+    write_file("kit/pax/a.wav", encoded(drum.overloaded(with_taps([100ms]), 2.0)))
+    expect run_command("kit") == CommandResult {
+      exit_code: 1,
+      stdout: examples_report + """
+              6      0  pax
+          Set aside pax/a.wav at 0.100 s: it's clipped.
+          Set aside pax/a.wav at 0.700 s: it's far fainter than another example in its file.
+          Set aside pax/a.wav at 1.000 s: it's clipped.
+          Set aside pax/a.wav at 1.600 s: it's far fainter than another example in its file.
+          Set aside pax/a.wav at 1.900 s: it's clipped.
+          Set aside pax/a.wav at 2.500 s: it's far fainter than another example in its file.
+
+        """,
+      stderr: "sabar: too few clean examples of pax: each type needs 3\n",
+    }
+  })
+}
+
+test "the taps between crowded strokes aren't learned in their place" with scenarios {
+  with_examples(() => {
+    write_file("kit/pax/a.wav", encoded(with_taps([100ms, 250ms])))
+    refused = run_command("kit")
+    expect refused.exit_code == 1 and refused.stdout.contains("9      0  pax")
+    expect refused.stdout.count("another stroke comes") == 6
+    expect refused.stdout.count("far fainter") == 3
+  })
+}
+
+test "one clipped stroke doesn't spoil three that are only somewhat softer" with scenarios {
+  softer = [700ms, 1300ms, 1900ms].map(time => Hit { time, touch: :slap, force: 0.2 })
+  recorded = Studio {}.record([Hit { time: 100ms, touch: :slap }] + softer)
+  with_examples(() => {
+    write_file("kit/pax/a.wav", encoded(drum.overloaded(recorded, 2.0)))
+    expect run_command("kit") == CommandResult {
+      stdout: examples_report + """
+              4      3  pax
+          Set aside pax/a.wav at 0.100 s: it's clipped.
+
+        """,
+    }
+  })
+}
+
 test "a clipped 16-bit recording has no more strokes once it's saved as floats" with scenarios {
   clipped = drum.overloaded(Studio { seed: 0 }.record(drum.loud_hands(0)), 4.0)
   with_examples(() => {
