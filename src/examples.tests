@@ -64,6 +64,34 @@ test "faint taps don't count as examples, even if they outnumber the strokes" {
   expect flaws(Studio { hiss: 0.00001 }.record(hits)) == [:faint, :faint, :faint, none]
 }
 
+type Mishap = nothing | clipping | crowding | cutting
+type TapCount = Int where 1 <= it <= 12
+type TapDecibels = Int where 30 <= it <= 45
+
+test "whatever is wrong with a file's stroke, no tap is clean in its place" (
+  touch: Touch,
+  count: TapCount,
+  decibels: TapDecibels,
+  seed: u64,
+) {
+  mishap = each(Mishap.all)
+  force = power_ratio(-F64(decibels)).sqrt()
+  var hits = List.filled_by(count, i => Hit { time: 100ms + 400ms * i, touch, force })
+  struck = 100ms + 400ms * count
+  hits.push(Hit { time: struck, touch })
+  if mishap is :crowding { hits.push(Hit { time: struck + 150ms, touch }) }
+  var recorded = Studio { seed, rate: 8000, hiss: 0.000_01 }.record(hits)
+  if mishap is :clipping { recorded = drum.overloaded(recorded, 2.0) }
+  if mishap is :cutting {
+    recorded.samples.truncate(recorded.samples_in(struck + 40ms))
+  }
+
+  found = review("gin", [Take { file: "a.wav", sound: recorded }]).examples
+  clean = found.filter(example => example.flaw is none)
+  expect clean.size == if mishap is :nothing { 1 } else { 0 }
+  expect clean.all(example => (example.time - struck).abs() <= 2ms)
+}
+
 test "a faint tap that's already set aside keeps its reason" {
   taps = [100ms, 250ms].map(time => Hit { time, touch: :stick, force: 0.03 })
   hits = taps + [Hit { time: 1s, touch: :bass }]
