@@ -21,13 +21,14 @@
 14. Every correction is carried out and shown in the list, or else the run is refused.
 15. A mark moves only onto a stroke of the type that I gave, and never by more than 100 ms.
 16. The list of strokes is the same with `--opens-with` as without it.
+17. Faint sounds never stand in for my strokes, as examples or in the list, however many there are.
 
 Rules 11 and 12 stand within README.md's limits. Where they pull against each other, the program leans toward setting the example aside.
 
 ## Other rules
 - Audio is WAV, with integer or floating-point samples, from 8 to 768 kHz. Files needn't share a rate. A damaged or truncated file stops the run, and so does one with more sound than its header counts.
 - A file's channels are averaged, unless that leaves less than a tenth of the loudest one's power, leaving aside any steady offset. Then that channel is used alone, or the first such on a tie. This goes for examples too.
-- An example is set aside if it's clipped, is within 250 ms of another stroke, peaks less than 20 dB above the sound before it, is cut off in its first quarter second while still ringing, is 25 dB fainter than another in its file, is a copy of an earlier clean example of its type, or is unlike the type's other examples.
+- An example is set aside if it's clipped, is within 250 ms of another stroke, peaks less than 20 dB above the sound before it, is cut off in its first quarter second while still ringing, is 25 dB fainter than another in its file (clean or not), is a copy of an earlier clean example of its type, or is unlike the type's other examples. The first of these reasons is given.
 - An example that's far fainter than those in her other files still counts, since files may be recorded at different levels.
 - A copy is the same recorded stroke, even if it's been trimmed, turned up or down, or saved again with 16 bits. The first one counts. A copy with much more noise, as one in 8 bits has, may pass for another stroke.
 - Among examples, a sound less than 80 ms after a stroke belongs to that stroke if its attack is under half as strong. It isn't counted as found, and doesn't spoil the example. An attack's strength is the amplitude of its first 10 ms, without the ring beneath it. One that's over 35% and under 70% may go either way.

@@ -79,11 +79,12 @@ fn strokes_in(analyzer: Analyzer, all_attacks: [Int]) -> List<(Int, Shape)> {
   strokes
 }
 
-// Taps and creaks between her strokes could otherwise outnumber them, and be learned instead.
+// Taps and creaks between her strokes could otherwise be learned instead, if they outnumber them or
+// the strokes are all set aside.
 fn flag_faint(edit examples: [Example]) {
-  loudest = clean_shapes(examples).max_by(one => one.peak_power()) else return
+  loudest = examples.map(example => example.shape.peak_power()).max_by(power => power) else return
   for edit example in examples {
-    if example.flaw is none and example.shape.peak_power() < faintest * loudest.peak_power() {
+    if example.flaw is none and example.shape.peak_power() < faintest * loudest {
       example.flaw = :faint
     }
   }

@@ -1,4 +1,5 @@
 import random
+import ./clipping
 import ./drum { Hit, OpenStroke, Studio, Touch, mixed, open_hand, open_stick }
 
 fn flaws(recorded: Sound) -> List<Flaw?> {
@@ -74,21 +75,27 @@ test "whatever is wrong with a file's stroke, no tap is clean in its place" (
   decibels: TapDecibels,
   seed: u64,
 ) {
-  mishap = each(Mishap.all)
-  force = power_ratio(-F64(decibels)).sqrt()
-  var hits = List.filled_by(count, i => Hit { time: 100ms + 400ms * i, touch, force })
-  struck = 100ms + 400ms * count
-  hits.push(Hit { time: struck, touch })
-  if mishap is :crowding { hits.push(Hit { time: struck + 150ms, touch }) }
-  var recorded = Studio { seed, rate: 8000, hiss: 0.000_01 }.record(hits)
-  if mishap is :clipping { recorded = drum.overloaded(recorded, 2.0) }
+  // Each tap is the stroke itself, turned down, so that its level is exact.
+  (mishap, struck) = (each(Mishap.all), 100ms + 400ms * count)
+  one = Studio { seed, rate: 8000, hiss: 0.000_01 }.record([Hit { time: struck, touch }])
+  var recorded = if mishap is :crowding { mixed(one, one, 150ms, 1.0) } else { one }
+  for tap in 1..=count {
+    recorded = mixed(recorded, one, -400ms * tap, power_ratio(-F64(decibels)).sqrt())
+  }
+
+  if mishap is :clipping {
+    recorded = drum.overloaded(recorded, 2.0)
+    clipping.repair(edit recorded)
+  }
+
   if mishap is :cutting {
     recorded.samples.truncate(recorded.samples_in(struck + 40ms))
   }
 
   found = review("gin", [Take { file: "a.wav", sound: recorded }]).examples
   clean = found.filter(example => example.flaw is none)
-  expect clean.size == if mishap is :nothing { 1 } else { 0 }
+  is_spoiled = mishap is :crowding | :cutting or recorded.clipped.size > 3
+  expect clean.size == if is_spoiled { 0 } else { 1 }
   expect clean.all(example => (example.time - struck).abs() <= 2ms)
 }
 
