@@ -483,6 +483,25 @@ test "a mistake in the marks stops the run before labeling" with scenarios {
   })
 }
 
+test "a time in a mark's label stops the run, and she's told how to write an end" with scenarios {
+  (written, line) = each(
+    ("0.1 to 0.5\n0.6 to 1.0\n", 1),
+    ("# my starts\n0.1 0.6 1.1\n", 2),
+    ("0,1\n0,6 à 1,0s\n", 2),
+  )
+
+  with_examples(() => {
+    write_practice()
+    write_file("marks.txt", written)
+    expect run_command("kit phrase.wav --marks marks.txt") == CommandResult {
+      exit_code: 2,
+      stdout: examples_report,
+      stderr: "sabar: marks.txt: line {line}: its label seems to have a time in it. Write one mark "
+        + "on each line, or a start and an end with only space between them, as in 4.25 6.5\n",
+    }
+  })
+}
+
 test "a chart is saved, and can be drawn again" with scenarios {
   with_examples(() => {
     write_practice()

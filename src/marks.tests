@@ -55,3 +55,8 @@ test "a label may have a number in it" {
   label = each("take 2", "- take 2", "#2", "(2)", "ñ2", "پ 2", "!", "...")
   expect spans("1 {label}\n3 {label}") == [(1s, 3s)]
 }
+
+test "a time may be in Audacity's label, or after a # or a (" {
+  expect spans("0.100000\t0.100000\tbakk 1.2\n0.6 rep 2 (was 0.62)\n1.1 end # not 1.2\n")
+    == [(0.1s, 0.6s), (0.6s, 1.1s)]
+}
