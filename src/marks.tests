@@ -60,3 +60,26 @@ test "a time may be in Audacity's label, or after a # or a (" {
   expect spans("0.100000\t0.100000\tbakk 1.2\n0.6 rep 2 (was 0.62)\n1.1 end # not 1.2\n")
     == [(0.1s, 0.6s), (0.6s, 1.1s)]
 }
+
+const fillers: List<Text> = [" ", "\t", " to ", "\tà\t", " s ", " - ", " take 2 ", "x"]
+
+fn filler(pick: u8) -> Text { fillers[Int(pick) % fillers.size] }
+
+// Audacity's label is free text, so it's the one place where a time is left unread.
+test "every time on a line is read, or else the line is refused" (gaps: [u8; 4], has_tail: Bool) {
+  (count, point) = (each(2..=4), each(".", ",", ":0"))
+  times = List.filled_by(count, i => "{i}{point}1")
+  var line = copy times[0]
+  for i in 1..count { line += filler(gaps[i]) + times[i] }
+  if has_tail { line += filler(gaps[0]) }
+
+  fields = line.split('\t').list()
+  is_audacity = fields.size == 3 and fields[0] == times[0] and fields[1] == times[1]
+  read = spans("# marks\n{line}\n100 101") catch bad {
+    expect bad.line == 2 and not is_audacity
+    return
+  }
+
+  expect count == 2 or is_audacity
+  expect read[0].0 == parse_time(times[0]) and read[0].1 == parse_time(times[1])
+}
