@@ -2,7 +2,6 @@
 
 ## Open questions
 - There was no recording of a real sabar. Every threshold was set on synthetic drums, and should be tried on her playing, above all `misfit_allowance` in src/separation.stet, which trades wrong names for uncertain ones.
-- With `--opens-with`, a start can move to before the end that she wrote for the repetition ahead of it, as when Audacity's regions touch. The ticket moves the start, keeps the end and gives no refusal for this, so the two then overlap, by up to 100 ms. To keep rule 8, the strokes that they'd share go to the later one. Would she rather have that end move too?
 
 ## Rules that must always hold
 1. A stroke is listed at the time I played it. Nothing moves it toward a grid or toward my marks.
@@ -22,6 +21,7 @@
 15. A mark moves only onto a stroke of the type that I gave, and never by more than 100 ms.
 16. The list of strokes is the same with `--opens-with` as without it.
 17. Faint sounds never stand in for my strokes, as examples or in the list, however many there are.
+18. A line of marks that seems to have a time in its label is refused, and never half read.
 
 Rules 11 and 12 stand within README.md's limits. Where they pull against each other, the program leans toward setting the example aside.
 
@@ -50,6 +50,7 @@ Rules 11 and 12 stand within README.md's limits. Where they pull against each ot
 - When the marks are single times, a stroke in the 60 ms before the closing one is taken for a final downbeat, and is outside the repetitions. It does count if she writes a start and an end on the last line.
 - A stroke can join a place that's less than 80 ms away, and prefers one with its own name, and one that's usually played. Neighboring places that are that close on average become one, unless a repetition has both. An uncertain stroke counts toward a place's timing.
 - Marks are a text file of times. They may have decimal commas, labels and `#` comment lines. After a single time, a number is its end unless a letter, `#` or `(` comes first, and anything but space between the two, as in `1 - 2`, is refused. The last repetition may end after the recording does.
+- A label seems to have a time if it has a point, comma or colon between two digits, before any `#` or `(`. That's allowed only on a line as Audacity writes it: a start, an end and a label, parted by the line's only two tabs. A tab at either end of the line counts, but spaces beside the times don't matter.
 - A mark's 100 ms is measured from a stroke's own time, to the microsecond. A line whose two times are equal, as Audacity writes a point label, is a single mark with no end, so all of it moves.
 - A repetition gives up its strokes from 60 ms before the next one's moved start, even if its own written end is later. So if two starts move onto one stroke, and the first has a written end after that stroke, the first has no strokes and isn't refused.
 - The name for `--opens-with` is checked after the marks are read, and before labeling and corrections. Of several repetitions that moving would leave with no length, the first is given.

@@ -38,10 +38,16 @@ which were set aside and why.
 outright, since the ring of a stroke from before the recording began can look just the same.
 
 **Marks** are optional. Write the time at which each repetition starts on a line of its own, as `4.25`
-or `1:04.25`, and then the time at which the last one ends. If you pause between repetitions, write
-a start and an end on each line, as `4.25 6.5`. Audacity's exported labels work as they are.
-Placement is measured from your marks, so a mark that's off shows up as spread. To avoid that, use
+or `1:04.25`, and then the time at which the last one ends. Such single marks are best if you play
+without pauses. If you pause between repetitions, write a start and an end on each line, as
+`4.25 6.5`. Audacity's exported labels work as they are. Placement is measured from your marks, so a
+mark that's off shows up as spread. To avoid that, use
 [`--opens-with`](#moving-your-marks-onto-the-opening-stroke).
+
+Anything after a line's times is a label. A label that seems to have a time in it, as in `0.5 to 1.8`
+or `0.5 1.5 2.5`, stops the run, unless that time comes after a `#` or `(`, or the line has just
+Audacity's two tabs. Whole numbers are still labels, as in `0.5 take 2`, so the 2 in `0.5 to 2` is
+ignored with no warning.
 
 | In the report | It means |
 |-|-|
@@ -74,7 +80,9 @@ earlier on a tie. If that's over 100 ms away, the mark is left. The stroke must 
 outright or by hand, after your corrections, and the name is matched as in corrections.
 
 An end that you wrote on the same line as its start stays where it is. If the next start moves to
-before that end, the strokes that they'd share are counted only in the later repetition.
+before that end, the strokes that they'd share are counted only in the later repetition. An end stays
+even if it touches the next start, and still carries your tapping's error into the spread. So if you
+play without pauses, use single marks.
 
 The run stops if the name doesn't fit exactly one type, or if a repetition's start would no longer
 be before its end, as when two marks in a row move onto one stroke. No list is printed, and no chart

@@ -18,6 +18,7 @@ pub fn belongs_to(time: Duration, repetition: Repetition) -> Bool {
 
 pub table Mistake | message: Str {
   not_a_time      | "expected a time, such as 4.25 or 1:04.25"
+  time_in_label   | "its label seems to have a time in it. Write one mark on each line, or a start and an end with only space between them, as in 4.25 6.5"
   out_of_order    | "marks have to be in order, and repetitions can't overlap"
   after_recording | "this repetition starts after the recording ends"
   no_end          | "a repetition needs a mark at its start and another at its end"
@@ -52,12 +53,39 @@ fn is_label(text: Str) -> Bool {
   true
 }
 
-fn parse_mark(line: Int, words: [Str]) -> Mark {
+// A whole number is too common in a label, as in "take 2", to be taken for a time.
+fn has_a_time(label: [u8]) -> Bool {
+  for at, c in label {
+    if c is '#' | '(' { break }
+    if c.is_digit() and label[at + 1..] is ['.' | ',' | ':', next, ..] and next.is_digit() {
+      return true
+    }
+  }
+
+  false
+}
+
+// Audacity gives both times, so whatever follows them can only be a label.
+fn is_from_audacity(text: Str) -> Bool {
+  fields = text.split('\t').list()
+  fields.size == 3 and fields[..2].all(field => parse_time(field.trim()) is not none)
+}
+
+fn parse_mark(line: Int, text: Str) -> Mark {
+  words = text.words().list()
   start = parse_time(words[0]) else fail BadMark { line, mistake: :not_a_time }
 
   // Anything after the times is a label.
-  if is_label(words[1..].join(" ")) { return Mark { line, start, end: none } }
-  end = parse_time(words[1]) else fail BadMark { line, mistake: :not_a_time }
+  var end = start, label = words[1..].join(" ")
+  if not is_label(label) {
+    end = parse_time(words[1]) else fail BadMark { line, mistake: :not_a_time }
+    label = words[2..].join(" ")
+  }
+
+  if has_a_time(label) and not is_from_audacity(text) {
+    fail BadMark { line, mistake: :time_in_label }
+  }
+
   Mark { line, start, end: if end == start { none } else { end } }
 }
 
@@ -67,7 +95,7 @@ pub fn numbered_lines(text: Str) -> List<(Int, Text)> {
   plain = text.trim_prefix("\u{feff}").replace("\r\n", "\n").replace("\r", "\n")
   for index, line in plain.lines() {
     trimmed = line.trim()
-    if not (trimmed.is_empty() or trimmed.starts_with("#")) { lines.push((index + 1, trimmed)) }
+    if not (trimmed.is_empty() or trimmed.starts_with("#")) { lines.push((index + 1, line)) }
   }
 
   lines
@@ -76,11 +104,9 @@ pub fn numbered_lines(text: Str) -> List<(Int, Text)> {
 fn parse_marks(text: Str) -> List<Mark> {
   var marks = List<Mark>()
   for (number, line) in numbered_lines(text) {
-    words = line.words().list()
-
     // Audacity writes a label's frequency range on a line that starts with a backslash.
-    if words[0] == `\` { continue }
-    marks.push(parse_mark(number, words))
+    if line.words().first() == `\` { continue }
+    marks.push(parse_mark(number, line))
   }
 
   marks

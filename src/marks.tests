@@ -52,7 +52,7 @@ test "whatever is between a start and an end, they're both read or refused" (pic
 }
 
 test "a label may have a number in it" {
-  label = each("take 2", "- take 2", "#2", "(2)", "ñ2", "پ 2", "!", "...")
+  label = each("take 2", "- take 2", "#2", "(2)", "ñ2", "پ 2", "!", "...", "to 2", "take 1, 2.")
   expect spans("1 {label}\n3 {label}") == [(1s, 3s)]
 }
 
@@ -82,4 +82,10 @@ test "every time on a line is read, or else the line is refused" (gaps: [u8; 4],
 
   expect count == 2 or is_audacity
   expect read[0].0 == parse_time(times[0]) and read[0].1 == parse_time(times[1])
+}
+
+test "a line that's only nearly Audacity's is refused for a time in its label" {
+  line =
+    each("1\t2\t3.5\t", "\t1\t2\t3.5", "1\tto\t3.5", "1 2\t3.5\tx", "1\t2 3.5\tx", "1\t2\ta\t3.5")
+  expect spans("{line}\n5 6") fails BadMark { line: 1, mistake: :time_in_label }
 }
