@@ -2,6 +2,7 @@
 // amplitude of its start, without the ring beneath it.
 import math
 import ./change_point
+import ./ring { Ring, ring_length }
 import ./sound { Sound }
 
 // A sound this soon after a stroke belongs to it, if its attack is under half as strong.
@@ -11,18 +12,6 @@ const attack_length = 10ms
 
 // What's left of a ring is sampled for this long, just before an attack.
 const lead_in = 3ms
-
-// A ring is learned from this much of its stroke. The little that comes before the later sound
-// can't tell close notes apart, but the same notes ring on after it.
-const ring_length = 250ms
-
-// A ring is carried on from up to `ring_memory` of its past, but not from its stroke's crack.
-const ring_memory = 17ms
-const crack_length = 6ms
-
-// Samples are skipped down to about this rate, to keep the ring's filter short. The aliasing is
-// harmless, since a tone stays a tone, and keeps its power.
-const ring_rate = 8000
 
 const crack_filter_order = 64
 
@@ -39,36 +28,6 @@ const echo_allowance = 1.0
 // A search for a hidden stroke gives a rough ring many chances to pass for one.
 const search_allowance = 0.8
 const search_step = 2ms
-
-// Predicts a sample from the earlier ones that are whole strides before it, oldest first.
-type Ring { sound: read Sound, stride: Int, weights: List<F64> }
-
-fn Ring.new(sound: Sound, stroke: Int, attack: Int) -> Ring {
-  stride = sound.rate / ring_rate
-  memory = min(max(sound.time_of(attack - stroke) - crack_length, 0s), ring_memory)
-  heard =
-    List.filled_by(sound.samples_in(ring_length) / stride, i => sound.sample(stroke + stride * i))
-  filter = change_point.canceling_filter(heard, sound.samples_in(memory) / stride)
-  Ring { sound, stride, weights: filter[1..].reversed() }
-}
-
-// Returns the amplitude that's left when the ring is carried on from `start` and subtracted. Its
-// power wouldn't do, since a new stroke can cancel a ring as easily as add to it.
-fn Ring.leftover(self, start: Int, length: Duration) -> F64 {
-  count = @sound.samples_in(length) / @stride
-  var energy = 0.0
-  for first in start..start + @stride {
-    var ring =
-      List.filled_by(@weights.size, i => @sound.sample(first + @stride * (i - @weights.size)))
-    for i in 0..count {
-      ringing = -math.dot(@weights, ring[i..])
-      energy += (@sound.sample(first + @stride * i) - ringing).powi(2)
-      ring.push(ringing)
-    }
-  }
-
-  (energy / F64(count * @stride)).sqrt()
-}
 
 // The sound from `start` on with its notes filtered out, which leaves each attack's crack.
 type Cracks { sound: read Sound, start: Int, signal: List<F64> }
@@ -133,8 +92,9 @@ pub fn belongs_to(sound: Sound, attack: Int, next: Int, stroke: Int) -> Bool {
   if sound.time_of(attack - stroke) >= reflection_time { return false }
   cracks = Cracks(sound, stroke)
   onset = cracks.onset_of(attack)
-  ring = Ring(sound, stroke, onset)
-  first = Stroke { start: stroke, strength: ring.leftover(stroke, attack_length), ring, cracks }
+  ringing = Ring(sound, stroke, onset)
+  strength = ringing.leftover(stroke, attack_length)
+  first = Stroke { start: stroke, strength, ring: ringing, cracks }
 
   // Some of a loud echo is learned as part of the ring, and subtracted with it. Its crack isn't.
   is_echo = first.cracks.is_echo(onset, stroke)
