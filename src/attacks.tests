@@ -207,3 +207,15 @@ test "every stroke of a long, fast run is found" (gap: RunGapMicros, seed: u64) 
   beats = demo.run(voices, 1us * gap, 3s / (1us * gap))
   expect_heard(demo.record(seed, beats), beats)
 }
+
+// Every other stroke is a gin of this force, among pins and gins at full force.
+fn run_with_soft_gins(gap: Duration, force: F64) -> List<Beat> {
+  var beats = demo.run([Voice.pin, Voice.gin, Voice.gin, Voice.gin], gap, 40)
+  for i in 1..beats.size by 2 { beats[i].force = force }
+  beats
+}
+
+test "a softer gin is found even if it leaves the ring no louder" {
+  beats = run_with_soft_gins(68ms, 0.4)
+  expect_heard(demo.record(1, beats), beats)
+}
