@@ -219,3 +219,15 @@ test "a softer gin is found even if it leaves the ring no louder" {
   beats = run_with_soft_gins(68ms, 0.4)
   expect_heard(demo.record(1, beats), beats)
 }
+
+type SofterPercent = Int where 30 <= it <= 100
+
+// The gap sets the phase at which a stroke meets the ring, and so how much of it they cancel.
+test "a gin is found however it meets a louder ring" (
+  gap: RunGapMicros,
+  percent: SofterPercent,
+  seed: u64,
+) {
+  beats = run_with_soft_gins(1us * gap, F64(percent) / 100.0)
+  expect_heard(demo.record(seed, beats), beats)
+}
