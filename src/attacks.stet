@@ -3,6 +3,7 @@ import math
 import parallel
 import ./change_point
 import ./echoes
+import ./ring { Ring }
 import ./sound { Sound }
 import ./spectrum { Analyzer, Spectrum, power_ratio }
 
@@ -42,6 +43,15 @@ const max_mean_to_median = 1.4
 
 // A rise this far below the sound's firm attacks is a creak or a click.
 const faintest = power_ratio(-35.0)
+
+// A ring is learned from a stretch that fits between two fast strokes. It's tried on the next
+// window, and then subtracted from one that starts just before the attack.
+const ring_stretch = 35ms
+const ring_lead = 2ms
+
+// A ring may leave this many times as much of itself over in the attack as it did when it was
+// tried.
+const ring_allowance = 2.0
 
 // `sharpness` adds up the bands' rises in decibels, and `power` adds up what they gain.
 type Rise { sharpness: F64, power: F64 }
@@ -94,8 +104,28 @@ fn is_peak(rises: [Rise], at: Int) -> Bool {
     and rises[at + 1..].first_items(merged_frames).all(other => other.sharpness <= sharpness)
 }
 
+// Returns the sample of the attack that first shows in this frame. Frame 0 is at the sample
+// `start`.
+fn attack_sample(sound: Sound, start: Int, at: Int) -> Int? {
+  step = sound.samples_in(frame_step)
+  change_point.find(sound, start + (at - 4) * step, start + (at + 3) * step)
+}
+
+// Returns the power that an attack would gain if nothing rang beneath it. A stroke can cancel as
+// much of a ring as it adds, and then only its crack seems to rise.
+fn power_without_ring(sound: Sound, attack: Int) -> F64 {
+  from = attack - sound.samples_in(ring_lead)
+  trial = from - sound.samples_in(window_length)
+  ringing = Ring(sound, trial - sound.samples_in(ring_stretch), from, ring_stretch)
+  error = ringing.leftover(trial, window_length)
+  strength = max(ringing.leftover(from, window_length) - ring_allowance * error, 0.0)
+
+  // A rise is gained again in each frame that still looks back to before it.
+  F64(nearest_lookback) * strength.powi(2)
+}
+
 // Returns the frames in which an attack first shows.
-fn attack_frames(frames: [Spectrum], noise: [Spectrum]) -> List<Int> {
+fn attack_frames(sound: Sound, start: Int, frames: [Spectrum], noise: [Spectrum]) -> List<Int> {
   claim every i in 0..result.size {
     result[i] >= 0 and every earlier in 0..i { result[earlier] + merged_frames < result[i] }
   }
@@ -115,7 +145,16 @@ fn attack_frames(frames: [Spectrum], noise: [Spectrum]) -> List<Int> {
 
   if peaks.is_empty() { return [] }
   firm = peaks.sorted_by(peak => peak.1)[peaks.size * 3 / 4].1
-  peaks.filter(((_, power)) => power >= faintest * firm).map(((at, _)) => at)
+  least = faintest * firm
+  heard = peaks.filter(((at, power)) => {
+    if power >= least { return true }
+    is_in_ring = frames.get(at - nearest_lookback) is some(before) and math.sum(before) >= least
+    is_in_ring
+      and attack_sample(sound, start, at) is some(attack)
+      and power_without_ring(sound, attack) >= least
+  })
+
+  heard.map(((at, _)) => at)
 }
 
 // A stroke's crack dies away within milliseconds, so it's a sharp rise when it's played backward.
@@ -174,7 +213,7 @@ fn scan(sound: Sound) -> List<Int> {
   })
 
   noise = noise_levels(frames)
-  peaks = attack_frames(frames, noise)
+  peaks = attack_frames(sound, start, frames, noise)
   var found = List<Int>()
   for i, at in peaks {
     invariant every sample in found { i > 0 and sample < start + (peaks[i - 1] + 3) * step }
@@ -186,7 +225,7 @@ fn scan(sound: Sound) -> List<Int> {
     }
 
     if stops_at(frames, at) { continue }
-    if change_point.find(sound, start + (at - 4) * step, start + (at + 3) * step) is some(sample) {
+    if attack_sample(sound, start, at) is some(sample) {
       found.push(max(sample, 0))  // The search reaches back into the silence before the sound.
     }
   }

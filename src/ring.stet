@@ -3,8 +3,8 @@ import math
 import ./change_point
 import ./sound { Sound }
 
-// A ring is learned from this much of its stroke. The little that comes before the later sound
-// can't tell close notes apart, but the same notes ring on after it.
+// A ring is usually learned from this much of its stroke. The little that comes before the later
+// sound can't tell close notes apart, but the same notes ring on after it.
 pub const ring_length = 250ms
 
 // A ring is carried on from up to `ring_memory` of its past, but not from its stroke's crack.
@@ -18,12 +18,12 @@ const ring_rate = 8000
 // Predicts a sample from the earlier ones that are whole strides before it, oldest first.
 pub type Ring { pub readonly sound: read Sound, stride: Int, weights: List<F64> }
 
-// Learns the ring that sounds from the sample `stroke` on, to carry it on at about `attack`.
-pub fn Ring.new(sound: Sound, stroke: Int, attack: Int) -> Ring {
+// Learns the ring that sounds for `length` from the sample `stroke`, to carry it on at about
+// `attack`.
+pub fn Ring.new(sound: Sound, stroke: Int, attack: Int, length: Duration = ring_length) -> Ring {
   stride = sound.rate / ring_rate
   memory = min(max(sound.time_of(attack - stroke) - crack_length, 0s), ring_memory)
-  heard =
-    List.filled_by(sound.samples_in(ring_length) / stride, i => sound.sample(stroke + stride * i))
+  heard = List.filled_by(sound.samples_in(length) / stride, i => sound.sample(stroke + stride * i))
   filter = change_point.canceling_filter(heard, sound.samples_in(memory) / stride)
   Ring { sound, stride, weights: filter[1..].reversed() }
 }
