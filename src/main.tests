@@ -296,6 +296,18 @@ test "a clipped 16-bit recording has no more strokes once it's saved as floats" 
   })
 }
 
+test "a clock's ticks after the playing aren't listed, however many there are" with scenarios {
+  (played, count) = each((8, 30), (24, 80))
+  gins = List.filled_by(played, i => Hit { time: 100ms + 300ms * i, touch: :bass })
+  ticks = List.filled_by(count, i => Hit { time: 8s + 150ms * i, touch: :stick, force: 0.008 })
+  with_examples(() => {
+    write_file("phrase.wav", wav_file(gins + ticks, Studio { hiss: 0.000_01 }))
+    printed = run_command("kit phrase.wav").stdout
+    expect printed.contains("Strokes: {played}, with 0 uncertain\n")
+    expect printed.count("  gin\n") == played + 1 and printed.count("Tàn") == 1
+  })
+}
+
 test "a silent recording has no strokes" with scenarios {
   with_examples(() => {
     write_file("phrase.wav", wav_file([]))
