@@ -237,3 +237,29 @@ test "a gin is found however it meets a louder ring" (
   beats = run_with_soft_gins(1us * gap, F64(percent) / 100.0)
   expect_heard(demo.record(seed, beats), beats)
 }
+
+type StrokeCount = Int where 8 <= it <= 16
+type TickCount = Int where 0 <= it <= 80
+type KnockCount = Int where 0 <= it <= 3
+
+const quiet_hiss = 0.000_01
+
+// A knock is about 40 dB above the strokes, and a tick is over 40 dB below them.
+test "eight strokes are found among any number of ticks, or after three knocks" (
+  voice: Voice,
+  strokes: StrokeCount,
+  ticks: TickCount,
+  knocks: KnockCount,
+  seed: u64,
+) {
+  loud = List.filled_by(knocks, i => Beat { time: 100ms + 300ms * i, voice: :pax, force: 100.0 })
+  played = loud + List.filled_by(strokes, i => Beat { time: 1s + 200ms * i, voice })
+  faint = List.filled_by(ticks, i => Beat { time: 1037ms + 90ms * i, voice: :tan, force: 0.007 })
+  expect_heard(demo.record(seed, played + faint, quiet_hiss), played)
+}
+
+test "a ring's own beating doesn't pass for a tick's power" (gap: RunGapMicros, seed: u64) {
+  played = demo.run([Voice.gin, Voice.pin], 2us * gap, 16)
+  ticks = played.map(beat => Beat { time: beat.time + 1us * gap, voice: :tan, force: 0.01 })
+  expect_heard(demo.record(seed, played + ticks, quiet_hiss), played)
+}
