@@ -38,7 +38,7 @@ Rules 11 and 12 stand within README.md's limits. Where they pull against each ot
 - A name that has a control character or one that SVG forbids, or isn't UTF-8, is refused and not altered.
 - Two types match about equally if the second fits at least 80% as well as the best, or has at least 60% of the largest amplitude when all the types are mixed.
 - A type is a single attack, so a flam is listed as two strokes and isn't a clean example. The exceptions are a second stroke that's taken for the room, or that's weak enough to belong to an example. A hand and the stick that land together are one stroke, which is uncertain if they're about as strong.
-- A sound that's 35 dB below the recording's firm strokes isn't listed.
+- A sound that's 35 dB below all of a file's firm strokes isn't listed, or found as an example. They're its six loudest sounds, or the loudest third (rounded, and at least one) if that's fewer. A sound is measured without what rings beneath it.
 - A recording may start on a stroke. Noise that it starts with isn't one, even after digital silence.
 - Whatever is listed less than 2 ms into a recording is never named outright, since it may be a ring. Where it would have been, it reads `gin (uncertain: at the very start)`, and is counted and drawn as uncertain. Digital silence counts toward the 2 ms. An example that starts on its stroke is still clean.
 - The click of a ring that's cut off isn't listed, if the sound drops by 20 dB there.

@@ -172,6 +172,12 @@ are right to within 2 ms, and a sharp stroke's to within a quarter of one. These
 - A soft stroke can be missed in noise, in a very live room, or within about 50 ms of a louder one.
   If it's a tenth as strong, that can be 200 ms. A dull one that's barely above the noise can be
   listed several milliseconds off, and so can one that comes just after a recording opens in a ring.
+- A sound that's 35 dB below your firm strokes isn't listed. They're taken to be the recording's six
+  loudest sounds, or its loudest third if that's fewer. With eight strokes or more, that leaves out
+  any number of ticks, and three loud knocks hide nothing. With under six, ticks may be listed. Knocks
+  hide whatever is 35 dB below them if there are six, or if they're about a third of all the sounds.
+  In a loud ring, about one tick in ten thousand is still listed, and a tick in the few milliseconds
+  before a stroke can give the stroke its time.
 - Some of a room's reflections still get through as strokes: those that match one of your types, come
   80 ms or more after the stroke, or follow a stroke that matches no type. In synthetic halls there
   were usually none, and at worst 12 on 150 strokes.

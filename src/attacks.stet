@@ -44,9 +44,22 @@ const max_mean_to_median = 1.4
 // A rise this far below the sound's firm attacks is a creak or a click.
 const faintest = power_ratio(-35.0)
 
+// Subtracting a ring is rough, so an attack that shows only then has to be well above the faintest.
+const faintest_in_ring = power_ratio(-25.0)
+
+// This is more than a few knocks, and fewer than the strokes of a short phrase.
+const max_firm_attacks = 6
+
+// A ring's beating can raise a loud band this many times, which would dwarf a click that's in it.
+const max_swell = 3.0
+
+// A ring that's this far below a rise can't have canceled much of it.
+const slight_ring = power_ratio(-15.0)
+
 // A ring is learned from a stretch that fits between two fast strokes. It's tried on the next
 // window, and then subtracted from one that starts just before the attack.
 const ring_stretch = 35ms
+const ring_window = 7ms
 const ring_lead = 2ms
 
 // A ring may leave this many times as much of itself over in the attack as it did when it was
@@ -90,7 +103,7 @@ fn rise_at(frames: [Spectrum], at: Int, noise: [F64]) -> Rise {
     for frame in before { was = max(was, frame[band]) }
     if power > was {
       rise.sharpness += 10.0 * (power / was).log10()
-      rise.power += power - was
+      if power > max_swell * was { rise.power += power - was }
     }
   }
 
@@ -104,6 +117,20 @@ fn is_peak(rises: [Rise], at: Int) -> Bool {
     and rises[at + 1..].first_items(merged_frames).all(other => other.sharpness <= sharpness)
 }
 
+// An attack's frame, the power that it gains, and what it would gain without any ring beneath it.
+type Peak { at: Int, power: F64, without_ring: F64 }
+
+// Returns the power of the softest firm attack. The firm ones are the loudest third, but only a few
+// at most, so that no number of ticks can make a tick one of them.
+fn firm_power(peaks: [Peak]) -> F64 {
+  count = ((peaks.size + 1) / 3).clamp(1, max_firm_attacks)
+  peaks.map(peak => max(peak.power, peak.without_ring)).sorted_by(power => -power)[count - 1]
+}
+
+fn Peak.is_faint(self, firm: F64) -> Bool {
+  @power < faintest * firm and @without_ring < faintest_in_ring * firm
+}
+
 // Returns the sample of the attack that first shows in this frame. Frame 0 is at the sample
 // `start`.
 fn attack_sample(sound: Sound, start: Int, at: Int) -> Int? {
@@ -111,14 +138,23 @@ fn attack_sample(sound: Sound, start: Int, at: Int) -> Int? {
   change_point.find(sound, start + (at - 4) * step, start + (at + 3) * step)
 }
 
+fn amplitude(sound: Sound, start: Int, length: Duration) -> F64 {
+  samples = sound.excerpt(start, start + sound.samples_in(length))
+  (math.dot(samples, samples) / F64(samples.size)).sqrt()
+}
+
 // Returns the power that an attack would gain if nothing rang beneath it. A stroke can cancel as
 // much of a ring as it adds, and then only its crack seems to rise.
 fn power_without_ring(sound: Sound, attack: Int) -> F64 {
   from = attack - sound.samples_in(ring_lead)
-  trial = from - sound.samples_in(window_length)
+  trial = from - sound.samples_in(ring_window)
   ringing = Ring(sound, trial - sound.samples_in(ring_stretch), from, ring_stretch)
-  error = ringing.leftover(trial, window_length)
-  strength = max(ringing.leftover(from, window_length) - ring_allowance * error, 0.0)
+  error = ringing.leftover(trial, ring_window)
+  leftover = ringing.leftover(from, ring_window) - ring_allowance * error
+
+  // The prediction of a very pure ring can run away, but no attack exceeds its sound and its ring.
+  most = amplitude(sound, trial, ring_window) + amplitude(sound, from, ring_window)
+  strength = min(max(leftover, 0.0), most)
 
   // A rise is gained again in each frame that still looks back to before it.
   F64(nearest_lookback) * strength.powi(2)
@@ -144,17 +180,19 @@ fn attack_frames(sound: Sound, start: Int, frames: [Spectrum], noise: [Spectrum]
   }
 
   if peaks.is_empty() { return [] }
-  firm = peaks.sorted_by(peak => peak.1)[peaks.size * 3 / 4].1
-  least = faintest * firm
-  heard = peaks.filter(((at, power)) => {
-    if power >= least { return true }
-    is_in_ring = frames.get(at - nearest_lookback) is some(before) and math.sum(before) >= least
-    is_in_ring
-      and attack_sample(sound, start, at) is some(attack)
-      and power_without_ring(sound, attack) >= least
+  without_ring = parallel.filled_by(peaks.size, i => {
+    (at, power) = peaks[i]
+    before = frames.get(at - nearest_lookback) else return 0.0
+    if math.sum(before) <= slight_ring * power { return 0.0 }
+    attack_sample(sound, start, at).map(attack => power_without_ring(sound, attack)) else 0.0
   })
 
-  heard.map(((at, _)) => at)
+  measured = List.filled_by(peaks.size, i => {
+    Peak { at: peaks[i].0, power: peaks[i].1, without_ring: without_ring[i] }
+  })
+
+  firm = firm_power(measured)
+  measured.filter(peak => not peak.is_faint(firm)).map(peak => peak.at)
 }
 
 // A stroke's crack dies away within milliseconds, so it's a sharp rise when it's played backward.

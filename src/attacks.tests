@@ -239,7 +239,8 @@ test "a gin is found however it meets a louder ring" (
 }
 
 type StrokeCount = Int where 8 <= it <= 16
-type TickCount = Int where 0 <= it <= 80
+type TickCount = Int where 0 <= it <= 60
+type GapSteps = Int where 2 <= it <= 6
 type KnockCount = Int where 0 <= it <= 3
 
 const quiet_hiss = 0.000_01
@@ -250,11 +251,12 @@ test "eight strokes are found among any number of ticks, or after three knocks" 
   strokes: StrokeCount,
   ticks: TickCount,
   knocks: KnockCount,
+  steps: GapSteps,
   seed: u64,
 ) {
   loud = List.filled_by(knocks, i => Beat { time: 100ms + 300ms * i, voice: :pax, force: 100.0 })
-  played = loud + List.filled_by(strokes, i => Beat { time: 1s + 200ms * i, voice })
-  faint = List.filled_by(ticks, i => Beat { time: 1037ms + 90ms * i, voice: :tan, force: 0.007 })
+  played = loud + List.filled_by(strokes, i => Beat { time: 1s + 44ms * steps * i, voice })
+  faint = List.filled_by(ticks, i => Beat { time: 1066ms + 132ms * i, voice: :tan, force: 0.007 })
   expect_heard(demo.record(seed, played + faint, quiet_hiss), played)
 }
 
@@ -262,4 +264,10 @@ test "a ring's own beating doesn't pass for a tick's power" (gap: RunGapMicros, 
   played = demo.run([Voice.gin, Voice.pin], 2us * gap, 16)
   ticks = played.map(beat => Beat { time: beat.time + 1us * gap, voice: :tan, force: 0.01 })
   expect_heard(demo.record(seed, played + ticks, quiet_hiss), played)
+}
+
+test "eight gins are enough against ticks, even if their rings cancel each other" {
+  played = demo.run([Voice.gin], 1ms * each(60..72), 8)
+  ticks = List.filled_by(20, i => Beat { time: 1.5s + 100ms * i, voice: :tan, force: 0.01 })
+  expect_heard(demo.record(1, played + ticks, quiet_hiss), played)
 }

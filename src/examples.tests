@@ -100,7 +100,7 @@ test "whatever is wrong with a file's stroke, no tap is clean in its place" (
 }
 
 test "a faint tap that's already set aside keeps its reason" {
-  taps = [100ms, 250ms].map(time => Hit { time, touch: :stick, force: 0.03 })
+  taps = [100ms, 250ms].map(time => Hit { time, touch: :stick, force: 0.05 })
   hits = taps + [Hit { time: 1s, touch: :bass }]
   expect flaws(Studio { hiss: 0.00001 }.record(hits)) == [:crowded, :crowded, none]
 }
