@@ -2,6 +2,8 @@
 // crack is loud in every band, so they mask each other more than drum.tests's strokes do.
 import math { tau }
 import random { Rng }
+import ./examples
+import ./kit { Kit }
 import ./sound { Sound }
 
 const rate = 22_050
@@ -51,4 +53,12 @@ pub fn record(seed: u64, beats: [Beat], hiss: F64 = 0.0005) -> Sound {
 // Returns even strokes of one force, which go through the voices in turn.
 pub fn run(voices: [Voice], gap: Duration, count: Int) -> List<Beat> {
   List.filled_by(count, i => Beat { time: 100ms + gap * i, voice: voices[i % voices.size] })
+}
+
+// Returns a kit that has every voice under its own name.
+pub fn whole_kit() -> Kit {
+  kit.learn(Voice.all.map(voice => {
+    recorded = record(100, run([voice], 700ms, 3))
+    examples.review(voice.name, [examples.Take { file: "take.wav", sound: recorded }])
+  }))
 }

@@ -1,3 +1,4 @@
+import ./demo { Voice }
 import ./drum { Hit, Studio, Touch, example_set }
 import ./report
 
@@ -49,6 +50,22 @@ test "in a room with echoes, each stroke is listed once under its own name" {
 test "both strokes of a flam are named" {
   hits = [Hit { time: 100ms, touch: :tone }, Hit { time: 130ms, touch: :stick }]
   expect_labeled(drum.whole_kit(), Studio {}, hits)
+}
+
+type FastGapMicros = Int where 55_000 <= it <= 125_000
+
+// Hand strokes share their notes, and the gap sets the phase at which each meets the others' rings.
+test "no stroke of a fast run is given a ring's name" (
+  third: Voice,
+  gap: FastGapMicros,
+  seed: u64,
+) {
+  beats = demo.run([Voice.gin, Voice.pin, Voice.gin, third], 1us * gap, 24)
+  strokes = only_strokes(label(demo.whole_kit(), demo.record(seed, beats)).lines)
+  expect strokes.size == beats.size
+  for i, beat in beats {
+    if strokes[i].verdict is :named(name) { expect name == beat.voice.name }
+  }
 }
 
 test "strength follows how hard she played" {
