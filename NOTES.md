@@ -36,7 +36,7 @@ Rules 11 and 12 stand within README.md's limits. Where they pull against each ot
 - A sound that follows an example within 250 ms, and is 15 dB fainter, is taken for its echo and doesn't spoil it.
 - Hidden files and folders among the examples are ignored, so a name can't start with a dot. Other files that aren't `.wav` files in a stroke's folder are reported as skipped. A link that leads out of the examples' folder stops the run.
 - A name that has a control character or one that SVG forbids, or isn't UTF-8, is refused and not altered.
-- Two types match about equally if the second fits at least 80% as well as the best, or has at least 60% of the largest amplitude when all the types are mixed.
+- Two types match about equally if the second fits at least 80% as well as the best, or has at least 60% of the largest amplitude when all the types are mixed. Less than 120 ms after another sound, so does the type that's largest once the rings are subtracted. That can make a stroke uncertain, but never names one.
 - A type is a single attack, so a flam is listed as two strokes and isn't a clean example. The exceptions are a second stroke that's taken for the room, or that's weak enough to belong to an example. A hand and the stick that land together are one stroke, which is uncertain if they're about as strong.
 - A sound that's 35 dB below all of a file's firm strokes isn't listed, or found as an example. They're its six loudest sounds, or the loudest third (rounded, and at least one) if that's fewer. A sound is measured without what rings beneath it.
 - A recording may start on a stroke. Noise that it starts with isn't one, even after digital silence.

@@ -139,8 +139,9 @@ factorization of its examples. A file's channels are averaged, unless that leave
 of the loudest one's power, as with two microphones of opposite polarity. Then that channel is used
 alone. Clipped peaks are rounded off, a room's distinct echoes are canceled, and attacks are found
 in the waveform. The sound around each one is then factorized into the learned shapes: a new stroke,
-its neighbors, and the rings of earlier strokes. An hour of playing takes about 15 seconds on four
-cores, and 1 GB of memory, or 1.7 GB if it has echoes.
+its neighbors, and the rings of earlier strokes. In fast playing, the rings are also subtracted from
+the waveform, and a stroke is uncertain if that points to another type. An hour of playing takes
+about 15 seconds on four cores, and 1 GB of memory, or 1.7 GB if it has echoes.
 
 ## What's proved and what's tested
 
@@ -172,6 +173,12 @@ are right to within 2 ms, and a sharp stroke's to within a quarter of one. These
 - A soft stroke can be missed in noise, in a very live room, or within about 50 ms of a louder one.
   If it's a tenth as strong, that can be 200 ms. A dull one that's barely above the noise can be
   listed several milliseconds off, and so can one that comes just after a recording opens in a ring.
+- In even runs from 55 ms apart, every stroke was listed, however long the run. But a hand stroke
+  that's under half as strong as the rest is sometimes missed. So are many, and more in a long run
+  than a short one, if the hiss is within about 30 dB of your strokes.
+- The sound can't always settle a hand stroke that's less than 125 ms after another. In runs of gin
+  and pin, up to a third of the strokes were uncertain. None had the wrong name outright, but a
+  ring that glides or is mostly noise is harder to subtract, and could still lend its name.
 - A sound that's 35 dB below your firm strokes isn't listed. They're taken to be the recording's six
   loudest sounds, or its loudest third if that's fewer. With eight strokes or more, that leaves out
   any number of ticks, and three loud knocks hide nothing. With under six, ticks may be listed. Knocks

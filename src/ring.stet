@@ -28,20 +28,27 @@ pub fn Ring.new(sound: Sound, stroke: Int, attack: Int, length: Duration = ring_
   Ring { sound, stride, weights: filter[1..].reversed() }
 }
 
-// Returns the amplitude that's left when the ring is carried on from `start` and subtracted. Its
+// Returns `size` samples from `start`, with the ring carried on from there and subtracted. Its
 // power wouldn't do, since a new stroke can cancel a ring as easily as add to it.
-pub fn Ring.leftover(self, start: Int, length: Duration) -> F64 {
-  count = @sound.samples_in(length) / @stride
-  var energy = 0.0
-  for first in start..start + @stride {
-    var ring =
-      List.filled_by(@weights.size, i => @sound.sample(first + @stride * (i - @weights.size)))
-    for i in 0..count {
-      ringing = -math.dot(@weights, ring[i..])
-      energy += (@sound.sample(first + @stride * i) - ringing).powi(2)
+pub fn Ring.subtracted(self, start: Int, size: Int) -> List<F64> {
+  var left = @sound.excerpt(start, start + size)
+  for first in 0..@stride {
+    var ring = List.filled_by(@weights.size, i => {
+      @sound.sample(start + first + @stride * (i - @weights.size))
+    })
+
+    for at in first..size by @stride {
+      ringing = -math.dot(@weights, ring.last_items(@weights.size))
+      left[at] -= ringing
       ring.push(ringing)
     }
   }
 
-  (energy / F64(count * @stride)).sqrt()
+  left
+}
+
+// Returns the amplitude that's left when the ring is subtracted from `start` on.
+pub fn Ring.leftover(self, start: Int, length: Duration) -> F64 {
+  left = @subtracted(start, @sound.samples_in(length) / @stride * @stride)
+  (math.dot(left, left) / F64(left.size)).sqrt()
 }

@@ -3,6 +3,7 @@
 import math
 import ./kit { Kit }
 import ./nmf { Column }
+import ./ring { Ring }
 import ./shape { Shape }
 import ./spectrum { Analyzer, Spectrum }
 
@@ -88,6 +89,32 @@ fn weighted(column: [F64], weights: [F64]) -> Column {
 // that a difference that's smaller than her own variation doesn't decide between two types.
 const misfit_allowance = 0.2
 
+// A stroke that comes this soon after another is also weighed without the rings beneath it, at this
+// age. A ring can't be carried on for much longer.
+const fast_gap = 120ms
+const bare_age = 5ms
+
+// Returns the type that's largest when all of them are mixed to explain an attack's waveform, less
+// its rings. A new note can leave a ringing one's power just as it was, and then no patch shows it.
+fn largest_without_rings(learned: Kit, analyzer: Analyzer, times: [Duration], index: Int) -> Int? {
+  previous = try times.get(index - 1)
+  if times[index] - previous >= fast_gap { return none }
+
+  recording = analyzer.sound
+  start = recording.samples_in(times[index] + bare_age - shape.frame_reach)
+  ringing = Ring(recording, recording.samples_in(previous), start)
+  left = ringing.subtracted(start, analyzer.window_size())
+  frame = analyzer.spectrum_of(i => left[i])
+  if math.sum(frame) == 0.0 { return none }
+
+  candidates = learned.types.map(one => copy one.shape.at_age(bare_age)[..frame.size])
+  weights =
+    List.filled_by(frame.size, band => 1.0 / math.sum_of(candidates, one => one[band]).sqrt())
+  parts = candidates.map(part => weighted(part, weights))
+  gains = nmf.mix(parts, weighted(frame, weights)).gains
+  List.filled_by(parts.size, k => gains[k] * math.sum(parts[k])).find_max_by(power => power)
+}
+
 // What the mixtures say about one type at one attack.
 pub data TypeEvidence {
   misfit: F64,     // What's left unexplained if this type alone was struck.
@@ -95,7 +122,11 @@ pub data TypeEvidence {
   share: F64,      // Its amplitude when all the types are mixed at once.
 }
 
-pub data Evidence { by_type: List<TypeEvidence>, misfit_of_no_stroke: F64 }
+pub data Evidence {
+  by_type: List<TypeEvidence>,
+  misfit_of_no_stroke: F64,
+  largest_without_rings: Int?,
+}
 
 pub fn Evidence.closest(self) -> TypeEvidence {
   @by_type.min_by(one => one.misfit) else panic("a kit has at least one type")
@@ -127,5 +158,9 @@ pub fn weigh(learned: Kit, analyzer: Analyzer, times: [Duration], index: Int) ->
     }
   })
 
-  Evidence { by_type, misfit_of_no_stroke: nmf.mix(background, patch).misfit + allowance }
+  Evidence {
+    by_type,
+    misfit_of_no_stroke: nmf.mix(background, patch).misfit + allowance,
+    largest_without_rings: largest_without_rings(learned, analyzer, times, index),
+  }
 }

@@ -56,11 +56,18 @@ pub fn Analyzer.new(sound: Sound, window_length: Duration, bands: Int) -> Analyz
   }
 }
 
+pub fn Analyzer.window_size(self) -> Int { @window.size }
+
+// Returns the spectrum of a window's worth of samples, which are given by their position in it.
+pub fn Analyzer.spectrum_of(self, sample: fn(Int) -> F64) -> Spectrum {
+  power = @transform.power(List.filled_by(@window.size, i => @window[i] * sample(i)))
+  @bands.map(band => math.dot(band.weights, power[band.first_bin..][..band.weights.size]))
+}
+
 // Returns the spectrum of the window whose middle is at this sample.
 pub fn Analyzer.spectrum_at(self, middle: Int) -> Spectrum {
   start = middle - @window.size / 2
-  power = @transform.power(List.filled_by(@window.size, i => @window[i] * @sound.sample(start + i)))
-  @bands.map(band => math.dot(band.weights, power[band.first_bin..][..band.weights.size]))
+  @spectrum_of(i => @sound.sample(start + i))
 }
 
 // Returns the ratio of powers that a number of decibels stands for.
