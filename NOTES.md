@@ -2,6 +2,7 @@
 
 ## Open questions
 - There was no recording of a real sabar. Every threshold was set on synthetic drums, and should be tried on her playing, above all `misfit_allowance` in src/separation.stet, which trades wrong names for uncertain ones.
+- By level alone, three knocks and a few strokes look just like three strokes and a few ticks. The ticket asks the rule for firm strokes to work from eight strokes, so with fewer, three knocks that are 35 dB louder can still hide them, as before. Is that acceptable? The alternative lists clicks in short takes, and lets them spoil single examples.
 
 ## Rules that must always hold
 1. A stroke is listed at the time I played it. Nothing moves it toward a grid or toward my marks.
@@ -23,7 +24,7 @@
 17. Faint sounds never stand in for my strokes, as examples or in the list, however many there are.
 18. A line of marks that seems to have a time in its label is refused, and never half read.
 
-Rules 11 and 12 stand within README.md's limits. Where they pull against each other, the program leans toward setting the example aside.
+Rules 5, 11, 12 and 17 stand within README.md's limits. Where 11 and 12 pull against each other, the program leans toward setting the example aside.
 
 ## Other rules
 - Audio is WAV, with integer or floating-point samples, from 8 to 768 kHz. Files needn't share a rate. A damaged or truncated file stops the run, and so does one with more sound than its header counts.

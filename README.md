@@ -31,8 +31,9 @@ The second line makes a synthetic session. Open demo/chart.svg in a browser. The
 **Examples.** Make a folder for each stroke, under your own name for it, and put WAV files in it, as
 in `examples/gin/take.wav`. A file may hold one stroke or many. Let each die away before the next,
 and use the same drum, room and microphone as for the phrase. Every type needs three clean examples,
-and copies of one stroke count once. Leave out the recording, as in `./sabar demo/examples`, to see
-which were set aside and why.
+and copies of one stroke count once. A sound that's 25 dB fainter than the loudest in its file, even a
+clipped one, doesn't count. Leave out the recording, as in `./sabar demo/examples`, to see which were
+set aside and why.
 
 **The recording.** Leave a moment before the first stroke. Nothing in the first 2 ms is named
 outright, since the ring of a stroke from before the recording began can look just the same.
@@ -159,7 +160,7 @@ are only tested:
 | Uncertain strokes | A stroke that matches any type is uncertain between types exactly when two or more score at or near the best. It gets one name only if no other type fits as well. Nothing in the first 2 ms is named outright, except by hand. A place counts under each name just the strokes that have it outright or by hand. The chart's average gives a place one name only if most of its strokes have it. | The scores, and that each stroke is judged by its own. Whether a sound matches any type. Which types an uncertain stroke lists, and their order. |
 | The room | Before your corrections, a sound is taken for the room exactly when it matches no type, and is less than 80 ms after one that does. | Whether a sound matches a type. That the room never sets the strength of 100. |
 | Corrections | Every correction is in the list, unless the run is refused. A name or a drop applies to the nearest line within 20 ms, and an added stroke has your own time and strength. Every heard line keeps its time, and one that you didn't correct changes in nothing but its strength. Only an added stroke makes a new line. | That an added stroke is at least 5 ms from every other line. Scaling the strengths. |
-| Examples | They're refused exactly when there's no type, or a type has fewer than three that were judged clean. Labeling then never begins. No two of a type's clean examples have identical spectra. | Judging an example, which includes noticing clipping, its own reflections, or a copy that was trimmed or turned down. Finding every type's folder. |
+| Examples | They're refused exactly when there's no type, or a type has fewer than three that were judged clean. Labeling then never begins. No two of a type's clean examples have identical spectra. | Judging an example, which includes noticing clipping, a faint tap, its own reflections, or a copy that was trimmed or turned down. Finding every type's folder. |
 | Moving marks | A mark moves only onto a listed stroke of the type that you gave, and never by more than 100 ms. It goes to the nearest one, or the earlier on a tie. It counts as left exactly when none is that close. An end that you wrote beside its start stays. The repetitions, the places and the chart are given the moved marks, and the list stays the same. | |
 | Repetitions | They never overlap unless marks are moved, and even then no stroke is in two. A repetition has the strokes from 60 ms before its start. It keeps them up to its end, or to 60 ms before the next starts if that's sooner, but the last may lose its final 60 ms. | Without `--opens-with`, that the summary and the chart get just the repetitions that you marked. When the last one loses its final 60 ms. |
 | The summary | Each stroke of a repetition is in exactly one place, and no other stroke is in any. No place has two from one repetition. The lines at the places, outside the repetitions, taken for the room and dropped add up to the whole list. | Which place a stroke joins, and each place's figures, such as its spread. |
@@ -208,3 +209,25 @@ are right to within 2 ms, and a sharp stroke's to within a quarter of one. These
 - Clipping may not be noticed if the file was resampled or compressed afterward.
 - Microphones of opposite polarity are still averaged if a tenth of the power is left, as when one
   is much quieter. That can thin the sound.
+- Other sounds can be listed as strokes. A metronome's beeps can get your names outright, and so can
+  other strokes if you give only one type. A mains buzz can add many uncertain lines, which count in
+  the summary. A hard noise gate, a fast limiter or dropouts add lines too, and a few may be named.
+- A ring whose notes all beat in step can be listed again, or get a good example set aside.
+- A flam that's tighter than 25 ms can be one uncertain stroke. In a run that's 40 ms apart, some
+  strokes are taken for the room.
+- Strength is rough under a ring of the same type. A gin of 78 read from 65 to 100 when it came about
+  100 ms after another.
+- An example that's cut off passes as clean if silence follows it. If it's cut very short, that
+  type's strokes come out uncertain.
+- More types take much longer. An hour with twelve types and 34,800 strokes took two minutes.
+
+The summary and the chart have these limits:
+- A phrase's last stroke can be split between two places, if it's about 60 ms before the next mark.
+- A last repetition that you break off is stretched to the whole phrase, so its strokes join the
+  wrong places. End your marks before it.
+- If you leave out strokes in the first repetitions, neighbors that are under 80 ms apart can be
+  mixed at one place, which adds to its spread.
+- A closing mark can be any time after the recording ends, so a slip such as `433` for `4.33` makes
+  one very long repetition, with no warning.
+- `--chart` replaces any file that starts with `<svg`, even your own drawing, or a chart that you've
+  added notes to.
