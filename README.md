@@ -174,9 +174,10 @@ are right to within 2 ms, and a sharp stroke's to within a quarter of one. These
 - A soft stroke can be missed in noise, in a very live room, or within about 50 ms of a louder one.
   If it's a tenth as strong, that can be 200 ms. A dull one that's barely above the noise can be
   listed several milliseconds off, and so can one that comes just after a recording opens in a ring.
-- In even runs from 55 ms apart, every stroke was listed, however long the run. But a hand stroke
-  that's under half as strong as the rest is sometimes missed. So are many, and more in a long run
-  than a short one, if the hiss is within about 30 dB of your strokes.
+- In even runs from 55 ms apart, every stroke had its line, however long the run, though 2 in 20,000
+  were taken for the room. But a hand stroke that's under half as strong as the rest is sometimes
+  missed. So are many, and more in a long run than a short one, if the hiss is within about 30 dB of
+  your strokes.
 - The sound can't always settle a hand stroke that's less than 125 ms after another. In runs of gin
   and pin, up to a third of the strokes were uncertain. None had the wrong name outright, but a
   ring that glides or is mostly noise is harder to subtract, and could still lend its name.
