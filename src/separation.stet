@@ -87,6 +87,9 @@ fn weighted(column: [F64], weights: [F64]) -> Column {
 
 // Two strokes of one type differ by about this fraction of a patch. It's added to each misfit, so
 // that a difference that's smaller than her own variation doesn't decide between two types.
+//
+// Every threshold in the program was set on synthetic drums. Once there's a real recording, try
+// this one first: raising it trades wrong names for uncertain ones.
 const misfit_allowance = 0.2
 
 // A stroke that comes this soon after another is also weighed without the rings beneath it, at this
