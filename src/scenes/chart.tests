@@ -21,6 +21,7 @@ test "a chart never replaces one of her own files" {
     before = read_file_bytes(path)
     refused = run_command("kit phrase.wav --chart {path}")
     expect refused.exit_code == 2 and refused.stderr.contains("it isn't an earlier chart")
+    expect refused.stdout == run_command("kit phrase.wav").stdout
     expect read_file_bytes(path) == before
   })
 }

@@ -154,6 +154,10 @@ test "a bad correction stops the run after the examples, and no chart is saved" 
       "0.305 name gin\n0.6 drop\n0.295 drop\n",
       "3: an earlier correction applies to the same line of the list",
     ),
+    (
+      "0.9 add 20 Tàn\n0.304 add 20 gin\n0.3 drop\n",
+      "2: an added stroke has to be at least 5 ms from every other line of the list",
+    ),
   )
 
   with_examples(() => {

@@ -206,3 +206,44 @@ test "one clipped stroke doesn't spoil three that are only somewhat softer" {
     }
   })
 }
+
+test "a copy, a stray and a cut-off example are set aside, and other files skipped or ignored" {
+  original = wav_file(isolated(:bass, 1), Studio { seed: 2 })
+  var cut = Studio { seed: 3 }.record(isolated(:bass, 1))
+  cut.samples.truncate(cut.samples_in(150ms))
+  with_examples(() => {
+    for file in ["b", "c"] { write_file("kit/gin/{file}.wav", original) }
+    write_file("kit/gin/d.wav", wav_file(isolated(:slap, 1)))
+    write_file("kit/gin/e.wav", encoded(cut))
+    for file in ["gin/f.m4a", "gin/._a.wav", "notes.txt"] { write_file("kit/{file}", "x") }
+    expect run_command("kit") == CommandResult {
+      stdout: """
+        Examples
+          found  clean  stroke
+              3      3  Tàn
+              7      4  gin
+          Set aside gin/c.wav at 0.100 s: it's a copy of another example.
+          Set aside gin/d.wav at 0.100 s: it doesn't sound like the other examples.
+          Set aside gin/e.wav at 0.100 s: the file ends while it's still ringing.
+          Skipped gin/f.m4a: it isn't a .wav file in a stroke's folder.
+          Skipped notes.txt: it isn't a .wav file in a stroke's folder.
+
+        """,
+    }
+  })
+}
+
+test "a folder that holds no stroke type is refused" {
+  with_examples(() => {
+    expect run_command("kit/gin") == CommandResult {
+      exit_code: 1,
+      stdout: """
+        Examples
+          found  clean  stroke
+          Skipped a.wav: it isn't a .wav file in a stroke's folder.
+
+        """,
+      stderr: "sabar: there are no stroke types: give each one a folder of its own examples\n",
+    }
+  })
+}

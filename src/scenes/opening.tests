@@ -209,3 +209,26 @@ test "--opens-with needs marks" {
     expect refused.stderr.contains("--opens-with needs --marks")
   })
 }
+
+test "a start can move to before the written end ahead of it" {
+  with_examples(() => {
+    expect_opened_with_gin(
+      playing([100ms, 520ms], [300ms, 720ms]),
+      "0.1 0.6\n0.6 1.02\n",
+      """
+        Marks: 2 of 2 on gin
+
+        Repetitions: 2, with 0 strokes outside them
+          number  start (s)  length (s)  strokes
+               1      0.100       0.500  2
+               2      0.520       0.500  2
+
+        Placement
+          place (%)  after mark (ms)  spread (ms)  strength  played  stroke
+                0.0                0            0        95     2/2  gin ×2
+               40.0              200            0        65     2/2  Tàn ×2
+
+        """,
+    )
+  })
+}

@@ -161,3 +161,14 @@ test "opposed microphones give the same report as one" {
     expect run_command("kit phrase.wav") == CommandResult { stdout: two_gins_report }
   })
 }
+
+test "a recording that isn't a WAV file stops the run after the examples" {
+  with_examples(() => {
+    write_file("take.wav", "ID3 is how an MP3 starts")
+    expect run_command("kit take.wav") == CommandResult {
+      exit_code: 2,
+      stdout: examples_report,
+      stderr: "sabar: take.wav: it isn't a WAV file\n",
+    }
+  })
+}
