@@ -1,28 +1,26 @@
 // Finds the samples at which something is struck. It knows nothing of tempo, marks or stroke types.
 import math
 import parallel
-import ./change_point
 import ./echoes
+import ./frames { Frames, frames_of, search_after, search_width, window_reach }
 import ./ring { Ring }
 import ./sound { Sound }
-import ./spectrum { Analyzer, Spectrum, power_ratio }
-
-const window_length = 10ms
-const frame_step = 2500us
+import ./spectrum { Spectrum, power_ratio }
 
 // A frame is compared with the loudest of those from 7.5 to 15 ms before it, so that the beating of
 // a ring doesn't look like a rise.
 const nearest_lookback = 3
 const farthest_lookback = 6
 
-// Rises within this many frames (15 ms) of a sharper one belong to the same attack.
-const merged_frames = 6
+// Rises within this many frames (15 ms) of a sharper one belong to the same attack. So two attacks
+// are always far enough apart for their samples to be searched for separately.
+const merged_frames = search_width - 1
 
 // The windows of this many frames spill over each end of the sound.
-const edge_frames = 2
+const edge_frames = window_reach
 
 // A click is heard in at most this many frames.
-const click_frames = window_length / frame_step + 1
+const click_frames = 2 * window_reach + 1
 
 // A stroke that opens the sound is at its sharpest within this many whole frames.
 const opening_frames = 4
@@ -33,13 +31,6 @@ const min_sharpness = 60.0
 
 // A band is treated as silent this far below its frame's total.
 const band_floor = power_ratio(-55.0)
-
-// Noise is measured in blocks of 100 ms, over a second on each side.
-const block_frames = 40
-const nearby_blocks = 10
-
-// Even in the narrowest band, the mean power of noise is only about this many times its median.
-const max_mean_to_median = 1.4
 
 // A rise this far below the sound's firm attacks is a creak or a click.
 const faintest = power_ratio(-35.0)
@@ -69,36 +60,11 @@ const ring_allowance = 2.0
 // `sharpness` adds up the bands' rises in decibels, and `power` adds up what they gain.
 type Rise { sharpness: F64, power: F64 }
 
-// Returns a band's mean power in a block, without any cracks. In a fast run every block has one,
-// and the strokes would otherwise be taken for noise, and hide each other.
-fn steady_power(powers: [F64]) -> F64 {
-  median = powers.sorted_by(power => power)[powers.size / 2]
-  min(math.sum(powers) / F64(powers.size), max_mean_to_median * median)
-}
-
-// Returns the level of the steady noise in each block: twice each band's power in the quietest
-// block nearby. Without it, noise that happens to dip would seem to rise afterward.
-fn noise_levels(frames: [Spectrum]) -> List<Spectrum> {
-  means = parallel.filled_by(frames.size.ceil_div(block_frames), number => {
-    block = frames[number * block_frames..].first_items(block_frames)
-    List.filled_by(block[0].size, band => steady_power(block.map(frame => frame[band])))
-  })
-
-  List.filled_by(means.size, block => {
-    var quietest = copy means[block]
-    for nearby in means[max(block - nearby_blocks, 0)..min(block + nearby_blocks, means.size)] {
-      for band, power in nearby { quietest[band] = min(quietest[band], power) }
-    }
-
-    quietest.map(power => 2.0 * power)
-  })
-}
-
-fn rise_at(frames: [Spectrum], at: Int, noise: [F64]) -> Rise {
-  before = frames[max(at - farthest_lookback, 0)..max(at - nearest_lookback + 1, 0)]
-  floor = band_floor * math.sum(frames[at])
+fn rise_at(spectra: [Spectrum], at: Int, noise: [F64]) -> Rise {
+  before = spectra[max(at - farthest_lookback, 0)..max(at - nearest_lookback + 1, 0)]
+  floor = band_floor * math.sum(spectra[at])
   var rise = Rise { sharpness: 0.0, power: 0.0 }
-  for band, power in frames[at] {
+  for band, power in spectra[at] {
     var was = max(floor, noise[band])
     for frame in before { was = max(was, frame[band]) }
     if power > was {
@@ -131,13 +97,6 @@ fn Peak.is_faint(self, firm: F64) -> Bool {
   @power < faintest * firm and @without_ring < faintest_in_ring * firm
 }
 
-// Returns the sample of the attack that first shows in this frame. Frame 0 is at the sample
-// `start`.
-fn attack_sample(sound: Sound, start: Int, at: Int) -> Int? {
-  step = sound.samples_in(frame_step)
-  change_point.find(sound, start + (at - 4) * step, start + (at + 3) * step)
-}
-
 fn amplitude(sound: Sound, start: Int, length: Duration) -> F64 {
   samples = sound.excerpt(start, start + sound.samples_in(length))
   (math.dot(samples, samples) / F64(samples.size)).sqrt()
@@ -161,12 +120,13 @@ fn power_without_ring(sound: Sound, attack: Int) -> F64 {
 }
 
 // Returns the frames in which an attack first shows.
-fn attack_frames(sound: Sound, start: Int, frames: [Spectrum], noise: [Spectrum]) -> List<Int> {
+fn attack_frames(frames: Frames) -> List<Int> {
   claim every i in 0..result.size {
     result[i] >= 0 and every earlier in 0..i { result[earlier] + merged_frames < result[i] }
   }
 
-  rises = parallel.filled_by(frames.size, at => rise_at(frames, at, noise[at / block_frames]))
+  rises =
+    parallel.filled_by(frames.count(), at => rise_at(frames.spectra, at, frames.noise.under(at)))
   var peaks = List<(Int, F64)>()
   for at in 0..rises.size {
     invariant every i in 0..peaks.size {
@@ -182,9 +142,9 @@ fn attack_frames(sound: Sound, start: Int, frames: [Spectrum], noise: [Spectrum]
   if peaks.is_empty() { return [] }
   without_ring = parallel.filled_by(peaks.size, i => {
     (at, power) = peaks[i]
-    before = frames.get(at - nearest_lookback) else return 0.0
-    if math.sum(before) <= slight_ring * power { return 0.0 }
-    attack_sample(sound, start, at).map(attack => power_without_ring(sound, attack)) else 0.0
+    before = frames.power(at - nearest_lookback) else return 0.0
+    if before <= slight_ring * power { return 0.0 }
+    frames.attack_sample(at).map(attack => power_without_ring(frames.sound, attack)) else 0.0
   })
 
   measured = List.filled_by(peaks.size, i => {
@@ -196,11 +156,11 @@ fn attack_frames(sound: Sound, start: Int, frames: [Spectrum], noise: [Spectrum]
 }
 
 // A stroke's crack dies away within milliseconds, so it's a sharp rise when it's played backward.
-fn opens_with_a_crack(frames: [Spectrum], noise: [F64]) -> Bool {
-  if frames.size < edge_frames + opening_frames + farthest_lookback { return false }
-  backward = frames[edge_frames..][..opening_frames + farthest_lookback].reversed()
+fn opens_with_a_crack(frames: Frames) -> Bool {
+  if frames.count() < edge_frames + opening_frames + farthest_lookback { return false }
+  backward = frames.spectra[edge_frames..][..opening_frames + farthest_lookback].reversed()
   for at in farthest_lookback..backward.size {
-    if rise_at(backward, at, noise).sharpness >= min_sharpness { return true }
+    if rise_at(backward, at, frames.noise.under(0)).sharpness >= min_sharpness { return true }
   }
 
   false
@@ -209,12 +169,12 @@ fn opens_with_a_crack(frames: [Spectrum], noise: [F64]) -> Bool {
 // A stroke that's too dull to have a crack still starts from rest, as a ring that's cut into
 // doesn't. Unlike room noise, it's far above the quiet stretches, or about as loud as the later
 // strokes if they never let the sound get quiet.
-fn opens_with_a_thud(sound: Sound, frames: [Spectrum], peaks: [Int]) -> Bool {
-  totals = frames.map(frame => math.sum(frame))
+fn opens_with_a_thud(frames: Frames, peaks: [Int]) -> Bool {
+  totals = frames.spectra.map(frame => math.sum(frame))
   strokes = peaks.filter(at => not stops_at(frames, at))
   levels = strokes.filter_map(at => totals[at..].first_items(merged_frames).max_by(total => total))
   [opening, ..] = levels else return false
-  if sound.sample(0).powi(2) >= power_ratio(-20.0) * opening { return false }
+  if frames.sound.sample(0).powi(2) >= power_ratio(-20.0) * opening { return false }
 
   later = levels[1..].sorted_by(level => level)
   opening >= power_ratio(12.0) * totals.sorted_by(total => total)[totals.size / 10]
@@ -223,11 +183,11 @@ fn opens_with_a_thud(sound: Sound, frames: [Spectrum], peaks: [Int]) -> Bool {
 
 // A sound ends in a click if it's cut off, by an editor or the end of its file. Unlike a stroke,
 // that leaves next to nothing.
-fn stops_at(frames: [Spectrum], at: Int) -> Bool {
-  if at >= frames.size - edge_frames { return true }
-  before = frames.get(at - nearest_lookback) else return false
-  after = frames.get(at + click_frames) else return false
-  math.sum(after) < power_ratio(-20.0) * math.sum(before)
+fn stops_at(frames: Frames, at: Int) -> Bool {
+  if at >= frames.count() - edge_frames { return true }
+  before = frames.power(at - nearest_lookback) else return false
+  after = frames.power(at + click_frames) else return false
+  after < power_ratio(-20.0) * before
 }
 
 // Each attack is a sample of the sound, and comes after the one before.
@@ -240,30 +200,22 @@ pub spec fn are_in_order(attacks: [Int], sound: Sound) -> Bool {
 fn scan(sound: Sound) -> List<Int> {
   claim are_in_order(result, sound)
 
-  analyzer = Analyzer(sound, window_length, spectrum.band_count(sound.rate))
-  step = sound.samples_in(frame_step)
-
-  // The sound opens after any digital silence, which would make the room's noise seem to rise.
-  first_change = sound.samples.find_where(sample => sample != sound.samples[0]) else return []
-  start = first_change - 1
-  frames = parallel.filled_by((sound.samples.size - start) / step, at => {
-    analyzer.spectrum_at(start + at * step)
-  })
-
-  noise = noise_levels(frames)
-  peaks = attack_frames(sound, start, frames, noise)
+  frames = frames_of(sound) else return []
+  peaks = attack_frames(frames)
   var found = List<Int>()
   for i, at in peaks {
-    invariant every sample in found { i > 0 and sample < start + (peaks[i - 1] + 3) * step }
+    invariant every sample in found {
+      i > 0 and sample < frames.middle(peaks[i - 1] + search_after)
+    }
 
     // Whatever a sound opens with rises out of nothing, even if it's only noise or a ring.
     if at < nearest_lookback
-        and not (opens_with_a_crack(frames, noise[0]) or opens_with_a_thud(sound, frames, peaks)) {
+        and not (opens_with_a_crack(frames) or opens_with_a_thud(frames, peaks)) {
       continue
     }
 
     if stops_at(frames, at) { continue }
-    if attack_sample(sound, start, at) is some(sample) {
+    if frames.attack_sample(at) is some(sample) {
       found.push(max(sample, 0))  // The search reaches back into the silence before the sound.
     }
   }

@@ -1,0 +1,59 @@
+// Cuts a sound into the short, overlapping frames in which its attacks are looked for.
+import math
+import parallel
+import ./change_point
+import ./noise { Noise }
+import ./sound { Sound }
+import ./spectrum { Analyzer, Spectrum }
+
+const window_length = 10ms
+const frame_step = 2500us
+
+// A frame hears this many steps on each side of its middle.
+pub const window_reach = window_length / 2 / frame_step
+
+// An attack that first shows in a frame is somewhere in its window. Its sample is where a quiet
+// stretch gives way to a louder one, so the search takes in some of each beyond the window.
+const search_before = window_reach + 2
+pub const search_after = window_reach + 1
+
+// The searches from two frames can't overlap if they're this many steps apart.
+pub const search_width = search_before + search_after
+
+// The first frame's middle is at the sample `start`.
+pub type Frames {
+  pub readonly sound: read Sound,
+  start: Int,
+  pub readonly spectra: List<Spectrum>,
+  pub readonly noise: Noise,
+}
+
+// Returns none if the sound is all digital silence.
+pub fn frames_of(sound: Sound) -> Frames? {
+  // The frames start after any digital silence, which would make the noise seem to rise.
+  first_change = try sound.samples.find_where(sample => sample != sound.samples[0])
+  start = first_change - 1
+
+  analyzer = Analyzer(sound, window_length, spectrum.band_count(sound.rate))
+  step = sound.samples_in(frame_step)
+  spectra = parallel.filled_by((sound.samples.size - start) / step, at => {
+    analyzer.spectrum_at(start + at * step)
+  })
+
+  noise = Noise(spectra)
+  Frames { sound, start, spectra, noise }
+}
+
+pub fn Frames.count(self) -> Int { @spectra.size }
+
+// Returns the sample at a frame's middle.
+pub fn Frames.middle(self, at: Int) -> Int { @start + at * @sound.samples_in(frame_step) }
+
+// Returns a frame's total power, if there is such a frame.
+pub fn Frames.power(self, at: Int) -> F64? { math.sum(try @spectra.get(at)) }
+
+// Returns the sample of the attack that first shows in this frame. It's negative if the search
+// settles on the silence before the sound.
+pub fn Frames.attack_sample(self, at: Int) -> Int? {
+  change_point.find(@sound, @middle(at - search_before), @middle(at + search_after))
+}
