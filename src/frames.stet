@@ -13,12 +13,10 @@ const frame_step = 2500us
 pub const window_reach = window_length / 2 / frame_step
 
 // An attack that first shows in a frame is somewhere in its window. Its sample is where a quiet
-// stretch gives way to a louder one, so the search takes in some of each beyond the window.
+// stretch gives way to a louder one, so the search takes in some of each beyond the window. It can
+// be no wider, or it could overlap the search for the next attack (`merged_frames` in rises.stet).
 const search_before = window_reach + 2
 pub const search_after = window_reach + 1
-
-// The searches from two frames can't overlap if they're this many steps apart.
-pub const search_width = search_before + search_after
 
 // The first frame's middle is at the sample `start`.
 pub type Frames {
