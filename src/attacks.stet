@@ -2,7 +2,7 @@
 import ./echoes
 import ./edges
 import ./faintness
-import ./frames { frames_of, search_after }
+import ./frames { frames_of }
 import ./rises { peaks_of, rises_in }
 import ./sound { Sound }
 
@@ -21,9 +21,8 @@ fn scan(sound: Sound) -> List<Int> {
   peaks = faintness.loud_enough(peaks_of(rises), frames, rises)
   var found = List<Int>()
   for i, at in peaks {
-    invariant every sample in found {
-      i > 0 and sample < frames.middle(peaks[i - 1] + search_after)
-    }
+    invariant are_in_order(found, sound)
+    invariant every sample in found { i > 0 and sample < frames.search_end(peaks[i - 1]) }
 
     if edges.is_false_start(frames, peaks, at) or edges.stops_at(frames, at) { continue }
     if frames.attack_sample(at) is some(sample) {
