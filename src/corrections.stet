@@ -1,7 +1,8 @@
 // Reads the corrections that she makes to the list, and carries them out.
 import unicode
 import ./labeling { Labeled, Line, Stroke }
-import ./marks
+import ./typed_lines
+import ./typed_name
 import ./verdict { Percent }
 
 // A line can be named or dropped from this far away.
@@ -17,11 +18,11 @@ pub type Change = name(Text) | drop | add(strength: Percent, name: Text)
 pub data Correction { line: Int, time: Duration, change: Change }
 
 pub table Mistake | message: Str {
-  not_a_time      | marks.Mistake.not_a_time.message
+  not_a_time      | typed_lines.expected_a_time
   not_a_change    | "expected name NAME, drop, or add STRENGTH NAME after the time"
   not_a_strength  | "expected a strength, which is a whole number from 1 to 100"
-  unknown_name    | "expected the name of one of the stroke types"
-  ambiguous_name  | "this name fits more than one stroke type"
+  unknown_name    | typed_name.Mistake.unknown.message
+  ambiguous_name  | typed_name.Mistake.ambiguous.message
   after_recording | "an added stroke has to come before the recording's end"
   no_line         | "no line of the uncorrected list is within 20 ms of this time"
   same_line       | "an earlier correction applies to the same line of the list"
@@ -35,16 +36,12 @@ fn first_word(text: Str) -> (Str, Str) {
   unicode.split_prefix_where(unicode.trim(text), c => not c.is_space())
 }
 
-// A folder's name may have space around it too. Case matters, so this isn't `unicode.name_key`.
-fn spelling(name: Str) -> Text { unicode.nfc(unicode.trim(name)) }
-
-pub fn find_name(typed: Str, names: [Text]) -> Text {
-  claim if succeeds { names.has(result) }
-
-  match names.filter(name => spelling(name) == spelling(typed)) {
-    [] => fail Mistake.unknown_name
-    [only] => only
-    else => fail Mistake.ambiguous_name
+fn parse_name(text: Str, names: [Text]) -> Text {
+  typed_name.find(text, names) catch mistake {
+    match mistake {
+      :unknown => fail Mistake.unknown_name
+      :ambiguous => fail Mistake.ambiguous_name
+    }
   }
 }
 
@@ -55,12 +52,12 @@ fn parse_strength(text: Str) -> Percent? {
 
 fn parse_change(text: Str, names: [Text]) -> Change {
   match first_word(text) {
-    ("name", name) => :name(find_name(name, names))
+    ("name", name) => :name(parse_name(name, names))
     ("drop", "") => :drop
     ("add", rest) => {
       (digits, name) = first_word(rest)
       strength = parse_strength(digits) else fail Mistake.not_a_strength
-      :add(strength, find_name(name, names))
+      :add(strength, parse_name(name, names))
     }
     else => fail Mistake.not_a_change
   }
@@ -68,9 +65,9 @@ fn parse_change(text: Str, names: [Text]) -> Change {
 
 pub fn parse(text: Str, names: [Text], recording_length: Duration) -> List<Correction> {
   var corrections = List<Correction>()
-  for (line, written) in marks.numbered_lines(text) {
+  for (line, written) in typed_lines.numbered_lines(text) {
     (first, rest) = first_word(written)
-    time = marks.parse_time(first) else fail BadCorrection { line, mistake: :not_a_time }
+    time = typed_lines.parse_time(first) else fail BadCorrection { line, mistake: :not_a_time }
     change = parse_change(rest, names) catch mistake { fail BadCorrection { line, mistake } }
     if change is :add(_, _) and time >= recording_length {
       fail BadCorrection { line, mistake: :after_recording }

@@ -7,6 +7,7 @@ import ./labeling { Labeled, Line, Stroke }
 import ./marks { Mark }
 import ./opening
 import ./sound { Sound }
+import ./typed_name
 import ./wav
 
 pub data BadInput { message: Text }
@@ -37,7 +38,7 @@ pub fn read_marks(path: Path, recording_length: Duration) -> marks.Written {
 
 // Returns the name that she gave to --opens-with, as its folder spells it.
 pub fn opening_name(typed: Str, names: [Text]) -> Text {
-  corrections.find_name(typed, names) catch mistake {
+  typed_name.find(typed, names) catch mistake {
     fail BadInput { message: "--opens-with: {mistake.message}" }
   }
 }

@@ -1,6 +1,7 @@
 // Reads the marks with which she divides a recording into repetitions. Audacity's exported labels
 // are in this form too.
 import unicode
+import ./typed_lines { parse_time }
 
 // A stroke that comes this much ahead of a repetition's start belongs to that repetition.
 const anticipation = 60ms
@@ -17,7 +18,7 @@ pub fn belongs_to(time: Duration, repetition: Repetition) -> Bool {
 }
 
 pub table Mistake | message: Str {
-  not_a_time      | "expected a time, such as 4.25 or 1:04.25"
+  not_a_time      | typed_lines.expected_a_time
   time_in_label   | "its label seems to have a time in it. Write one mark on each line, or a start and an end with only space between them, as in 4.25 6.5"
   out_of_order    | "marks have to be in order, and repetitions can't overlap"
   after_recording | "this repetition starts after the recording ends"
@@ -26,19 +27,6 @@ pub table Mistake | message: Str {
 }
 
 pub data BadMark { line: Int, mistake: Mistake }
-
-// A decimal comma is accepted, as French is written.
-fn parse_seconds(text: Str) -> Duration? {
-  if not text.bytes.all(c => c.is_digit() or c is '.' | ',') { return none }
-  Duration.from_float_seconds(try text.replace(",", ".").to_float())
-}
-
-pub fn parse_time(text: Str) -> Duration? {
-  (minutes, some(rest)) = text.cut(':') else return parse_seconds(text)
-  seconds = try parse_seconds(rest)
-  if seconds >= 1m { return none }
-  1m * (try u32.of(try minutes.to_u64())) + seconds
-}
 
 // A mark with no end of its own runs to the next one.
 pub data Mark { line: Int, start: Duration, end: Duration? }
@@ -89,21 +77,9 @@ fn parse_mark(line: Int, text: Str) -> Mark {
   Mark { line, start, end: if end == start { none } else { end } }
 }
 
-// Returns the number and text of each line that isn't blank or a comment.
-pub fn numbered_lines(text: Str) -> List<(Int, Text)> {
-  var lines = List<(Int, Text)>()
-  plain = text.trim_prefix("\u{feff}").replace("\r\n", "\n").replace("\r", "\n")
-  for index, line in plain.lines() {
-    trimmed = line.trim()
-    if not (trimmed.is_empty() or trimmed.starts_with("#")) { lines.push((index + 1, line)) }
-  }
-
-  lines
-}
-
 fn parse_marks(text: Str) -> List<Mark> {
   var marks = List<Mark>()
-  for (number, line) in numbered_lines(text) {
+  for (number, line) in typed_lines.numbered_lines(text) {
     // Audacity writes a label's frequency range on a line that starts with a backslash.
     if line.words().first() == `\` { continue }
     marks.push(parse_mark(number, line))
