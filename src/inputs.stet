@@ -5,6 +5,7 @@ import ./corrections
 import ./examples { ExampleSet, Take }
 import ./labeling { Labeled, Line, Stroke }
 import ./marks { Mark }
+import ./marks_file
 import ./opening
 import ./sound { Sound }
 import ./typed_name
@@ -26,12 +27,12 @@ fn bad_line(path: Path, line: Int, reason: Str) -> BadInput {
   BadInput { message: "{path.text()}: line {line}: {reason}" }
 }
 
-pub fn read_marks(path: Path, recording_length: Duration) -> marks.Written {
+pub fn read_marks(path: Path, recording_length: Duration) -> marks_file.Written {
   claim if succeeds {
-    marks.are_in_order(result.repetitions) and marks.follow_each_other(result.marks, overlap: 0s)
+    marks.share_no_stroke(result.repetitions) and marks.follow_each_other(result.marks, overlap: 0s)
   }
 
-  marks.parse(io.read_text(path), recording_length) catch marks.BadMark(bad) {
+  marks_file.parse(io.read_text(path), recording_length) catch marks_file.BadMark(bad) {
     fail bad_line(path, bad.line, bad.mistake.message)
   }
 }
@@ -47,8 +48,8 @@ pub fn opening_name(typed: Str, names: [Text]) -> Text {
 pub fn moved_marks(path: Path, written: [Mark], strokes: [Stroke], name: Str) -> opening.Moved {
   proved require marks.follow_each_other(written, overlap: 0s)
 
-  opening.move_marks(written, strokes, name) catch marks.BadMark(bad) {
-    fail bad_line(path, bad.line, bad.mistake.message)
+  opening.move_marks(written, strokes, name) catch opening.NoLength(bad) {
+    fail bad_line(path, bad.line, opening.no_length_message)
   }
 }
 

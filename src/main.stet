@@ -8,6 +8,7 @@ import ./inputs
 import ./kit
 import ./labeling
 import ./marks
+import ./marks_file
 import ./opening
 import ./placement
 import ./report
@@ -66,7 +67,7 @@ fn run(options: Options) {
   // Her own marks are moved onto the listed strokes, and only if she asks for that.
   claim if options.opens_with is none { opening.move_marks never called }
   claim before opening.move_marks(tapped, candidates, chosen) {
-    inputs.read_marks returned marks.Written { marks: tapped, .. }
+    inputs.read_marks returned marks_file.Written { marks: tapped, .. }
       and labeling.strokes_in returned candidates
       and inputs.opening_name returned chosen
   }
@@ -83,7 +84,7 @@ fn run(options: Options) {
 
   claim before report.of_repetitions(counted, _) { labeling.strokes_in returned counted }
   claim before placement.find_places(placed, marked) {
-    labeling.strokes_in returned placed and marks.are_in_order(marked)
+    labeling.strokes_in returned placed and marks.share_no_stroke(marked)
   }
 
   claim before report.of_places(summarized, _) { placement.find_places returned summarized }
@@ -100,7 +101,7 @@ fn run(options: Options) {
   written = if options.marks is some(file) {
     inputs.read_marks(file.path(), recording.length())
   } else {
-    marks.Written {}
+    marks_file.Written {}
   }
 
   names = learned.types.map(stroke_type => stroke_type.name)

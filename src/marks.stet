@@ -1,7 +1,4 @@
-// Reads the marks with which she divides a recording into repetitions. Audacity's exported labels
-// are in this form too.
-import unicode
-import ./typed_lines { parse_time }
+// Divides time into repetitions at her marks, and says which one a stroke belongs to.
 
 // A stroke that comes this much ahead of a repetition's start belongs to that repetition.
 const anticipation = 60ms
@@ -17,76 +14,8 @@ pub fn belongs_to(time: Duration, repetition: Repetition) -> Bool {
   repetition.start - anticipation <= time < repetition.end - repetition.handover
 }
 
-pub table Mistake | message: Str {
-  not_a_time      | typed_lines.expected_a_time
-  time_in_label   | "its label seems to have a time in it. Write one mark on each line, or a start and an end with only space between them, as in 4.25 6.5"
-  out_of_order    | "marks have to be in order, and repetitions can't overlap"
-  after_recording | "this repetition starts after the recording ends"
-  no_end          | "a repetition needs a mark at its start and another at its end"
-  moved_to_end    | "once the marks are moved, this repetition's start is no longer before its end"
-}
-
-pub data BadMark { line: Int, mistake: Mistake }
-
-// A mark with no end of its own runs to the next one.
+// `line` is its line number in her file.
 pub data Mark { line: Int, start: Duration, end: Duration? }
-
-// A number with only punctuation before it, as in "1 - 2", was meant as an end.
-fn is_label(text: Str) -> Bool {
-  for c in text.chars {
-    if c.is_digit() { return false }
-    if unicode.is_letter(c) or c is '#' | '(' { return true }
-  }
-
-  true
-}
-
-// A whole number is too common in a label, as in "take 2", to be taken for a time.
-fn has_a_time(label: [u8]) -> Bool {
-  for at, c in label {
-    if c is '#' | '(' { break }
-    if c.is_digit() and label[at + 1..] is ['.' | ',' | ':', next, ..] and next.is_digit() {
-      return true
-    }
-  }
-
-  false
-}
-
-// Audacity gives both times, so whatever follows them can only be a label.
-fn is_from_audacity(text: Str) -> Bool {
-  fields = text.split('\t').list()
-  fields.size == 3 and fields[..2].all(field => parse_time(field.trim()) is not none)
-}
-
-fn parse_mark(line: Int, text: Str) -> Mark {
-  words = text.words().list()
-  start = parse_time(words[0]) else fail BadMark { line, mistake: :not_a_time }
-
-  // Anything after the times is a label.
-  var end = start, label = words[1..].join(" ")
-  if not is_label(label) {
-    end = parse_time(words[1]) else fail BadMark { line, mistake: :not_a_time }
-    label = words[2..].join(" ")
-  }
-
-  if has_a_time(label) and not is_from_audacity(text) {
-    fail BadMark { line, mistake: :time_in_label }
-  }
-
-  Mark { line, start, end: if end == start { none } else { end } }
-}
-
-fn parse_marks(text: Str) -> List<Mark> {
-  var marks = List<Mark>()
-  for (number, line) in typed_lines.numbered_lines(text) {
-    // Audacity writes a label's frequency range on a line that starts with a backslash.
-    if line.words().first() == `\` { continue }
-    marks.push(parse_mark(number, line))
-  }
-
-  marks
-}
 
 // The starts are in order, and no end is more than `overlap` past a later start.
 pub spec fn follow_each_other(marks: [Mark], overlap: Duration) -> Bool {
@@ -98,18 +27,12 @@ pub spec fn follow_each_other(marks: [Mark], overlap: Duration) -> Bool {
   }
 }
 
-spec fn never_overlap(repetitions: [Repetition]) -> Bool {
-  every later in 0..repetitions.size {
-    every earlier in 0..later { repetitions[earlier].end <= repetitions[later].start }
-  }
-}
-
 spec fn hands_over_to(repetition: Repetition, next_start: Duration) -> Bool {
   repetition.end - repetition.handover <= next_start - 60ms
 }
 
-// All of a repetition's strokes come before those of any later one.
-pub spec fn are_in_order(repetitions: [Repetition]) -> Bool {
+// All of a repetition's strokes come before those of any later one, even if the two overlap.
+pub spec fn share_no_stroke(repetitions: [Repetition]) -> Bool {
   every later in 0..repetitions.size {
     every earlier in 0..later {
       hands_over_to(repetitions[earlier], repetitions[later].start)
@@ -144,56 +67,34 @@ pub spec fn run_between(repetitions: [Repetition], marks: [Mark]) -> Bool {
 }
 
 // Every mark starts a repetition, except a closing one.
-fn repetition_count(marks: [Mark]) -> Int {
+pub fn repetition_count(marks: [Mark]) -> Int {
   is_closed = marks.size >= 2 and marks.last_items(2).all(mark => mark.end is none)
   if is_closed { marks.size - 1 } else { marks.size }
 }
 
+// A mark with no end of its own runs to the next one.
+pub fn end_of(marks: [Mark], index: Int) -> Duration? {
+  marks[index].end else marks.get(index + 1)?.start
+}
+
+// Returns whether a repetition can run from the mark at this index.
+pub fn has_length(marks: [Mark], index: Int) -> Bool {
+  end_of(marks, index) is some(end) and 0s <= marks[index].start < end
+}
+
 fn repetition_at(marks: [Mark], index: Int) -> Repetition {
-  Mark { line, start, .. } = marks[index]
+  end = end_of(marks, index) else panic("every repetition has a length")
 
   // A closing mark counts as a start, since she may finish on the downbeat there, or play on.
-  next_start = marks.get(index + 1)?.start
-  end = marks[index].end else next_start else fail BadMark { line, mistake: :no_end }
-  if not (0s <= start < end) { fail BadMark { line, mistake: :out_of_order } }
-
-  pause = next_start.map(next => next - end) else anticipation
-  Repetition { start, end, handover: max(anticipation - pause, 0s) }
+  pause = marks.get(index + 1).map(next => next.start - end) else anticipation
+  Repetition { start: marks[index].start, end, handover: max(anticipation - pause, 0s) }
 }
 
 pub fn repetitions_of(marks: [Mark]) -> List<Repetition> {
   proved require follow_each_other(marks, overlap: 100ms)
-  claim if succeeds { run_between(result, marks) }
-  claim if succeeds { are_in_order(result) and keep_their_strokes(result) }
+  proved require every index in 0..repetition_count(marks) { has_length(marks, index) }
+  claim run_between(result, marks)
+  claim share_no_stroke(result) and keep_their_strokes(result)
 
   List.filled_by(repetition_count(marks), index => repetition_at(marks, index))
-}
-
-// Her marks as she wrote them, and the repetitions that they make.
-pub data Written { marks: List<Mark> = [], repetitions: List<Repetition> = [] }
-
-pub fn parse(text: Str, recording_length: Duration) -> Written {
-  claim if succeeds {
-    not result.repetitions.is_empty() and are_in_order(result.repetitions)
-  }
-
-  claim if succeeds {
-    never_overlap(result.repetitions) and follow_each_other(result.marks, overlap: 0s)
-  }
-
-  claim if succeeds { keep_their_strokes(result.repetitions) }
-
-  marks = parse_marks(text)
-  var repetitions = List<Repetition>()
-  for i in 0..repetition_count(marks) {
-    Mark { line, start, .. } = marks[i]
-    repetition = repetition_at(marks, i)
-    earliest = repetitions.last()?.end else 0s
-    if start < earliest { fail BadMark { line, mistake: :out_of_order } }
-    if start >= recording_length { fail BadMark { line, mistake: :after_recording } }
-    repetitions.push(repetition)
-  }
-
-  if repetitions.is_empty() { fail BadMark { line: 1, mistake: :no_end } }
-  Written { marks, repetitions }
 }

@@ -1,9 +1,15 @@
 // Moves her marks onto the stroke that opens the phrase.
 import ./labeling { Stroke }
-import ./marks { BadMark, Mark, Repetition }
+import ./marks { Mark, Repetition }
 
 // A mark can move this far.
 const reach = 100ms
+
+// The repetition whose mark is on this line of her file would be left with no length.
+pub data NoLength { line: Int }
+
+pub const no_length_message =
+  "once the marks are moved, this repetition's start is no longer before its end"
 
 fn times_of(name: Str, strokes: [Stroke]) -> List<Duration> {
   strokes.filter(stroke => stroke.verdict == :named(name)).map(stroke => stroke.time)
@@ -72,15 +78,15 @@ pub fn move_marks(written: [Mark], strokes: [Stroke], name: Str) -> Moved {
   // The repetitions follow the moved marks, and no stroke is in two, even where they now overlap.
   claim if succeeds { marks.run_between(result.repetitions, result.marks) }
   claim if succeeds {
-    marks.are_in_order(result.repetitions) and marks.keep_their_strokes(result.repetitions)
+    marks.share_no_stroke(result.repetitions) and marks.keep_their_strokes(result.repetitions)
   }
 
   openings = times_of(name, strokes)
   moved = written.map(mark => Mark { ..mark, start: target(mark.start, openings) else mark.start })
   left = written.map(mark => mark.start).filter(start => target(start, openings) is none)
-  repetitions = marks.repetitions_of(moved) catch BadMark { line, mistake: :out_of_order } {
-    fail BadMark { line, mistake: :moved_to_end }
+  for index in 0..marks.repetition_count(moved) {
+    if not marks.has_length(moved, index) { fail NoLength { line: moved[index].line } }
   }
 
-  Moved { name, marks: moved, left, repetitions }
+  Moved { name, marks: moved, left, repetitions: marks.repetitions_of(moved) }
 }

@@ -1,3 +1,4 @@
+import ./marks_file
 import ./placement
 import ./verdict { Verdict }
 
@@ -6,7 +7,7 @@ fn gins(times: [Duration]) -> List<Stroke> {
 }
 
 fn onto_gin(text: Str, strokes: [Stroke]) -> Moved {
-  move_marks(marks.parse(text, 1h).marks, strokes, "gin")
+  move_marks(marks_file.parse(text, 1h).marks, strokes, "gin")
 }
 
 fn Moved.spans(self) -> List<(Duration, Duration)> {
@@ -68,10 +69,7 @@ test "two starts can share a stroke if the first has its own end after it" {
 
 test "a repetition that's left with no length is refused at its start's line" {
   rest = each("1.95\n2.05\n3", "1.95\n2.05", "1.95\n2.05 3", "1.95 2", "1.95 1.96")
-  expect onto_gin("# take 2\n1\n\n{rest}", gins([2s])) fails BadMark {
-    line: 4,
-    mistake: :moved_to_end,
-  }
+  expect onto_gin("# take 2\n1\n\n{rest}", gins([2s])) fails NoLength { line: 4 }
 }
 
 // Times come in steps of 20 ms, so that many are tied, or are exactly 60 or 100 ms apart.
@@ -129,7 +127,7 @@ test "marks are moved or refused as the model says, and no stroke is counted twi
   starts = written.map(mark => stroke_near(mark.start, strokes) else mark.start)
   spans = List.filled_by(later.size + 1, i => (starts[i], written[i].end else starts[i + 1]))
   if spans.find_where(((start, end)) => start >= end) is some(at) {
-    expect onto_gin(text, strokes) fails BadMark { line, mistake: :moved_to_end } and line == at + 1
+    expect onto_gin(text, strokes) fails NoLength { line } and line == at + 1
     return
   }
 

@@ -19,7 +19,7 @@ pub fn Played.position(self) -> F64 {
 }
 
 pub proof fn no_stroke_is_in_two_repetitions(time: Duration, repetitions: [Repetition]) {
-  require marks.are_in_order(repetitions)
+  require marks.share_no_stroke(repetitions)
   claim every later in 0..repetitions.size {
     every earlier in 0..later {
       not (belongs_to(time, repetitions[earlier]) and belongs_to(time, repetitions[later]))
@@ -106,7 +106,7 @@ pub spec fn times_counted(stroke: Stroke, places: [Place]) -> Int {
   places.sum(place => place.strokes.count(played => played.stroke == stroke))
 }
 
-// Returns how many times a stroke was played within a repetition. The 60 ms is from NOTES.md.
+// Returns how many times a stroke was played within a repetition. The 60 ms is from README.md.
 pub spec fn times_played(stroke: Stroke, strokes: [Stroke], repetition: Repetition) -> Int {
   strokes.count(
     one => one == stroke
@@ -114,14 +114,14 @@ pub spec fn times_played(stroke: Stroke, strokes: [Stroke], repetition: Repetiti
   )
 }
 
-// With marks that are in order, a stroke is counted as often as it's listed if any repetition holds
+// If the repetitions share no stroke, each is counted as often as it's listed if any of them holds
 // it, and otherwise never.
 pub proof fn each_stroke_is_counted_once(
   stroke: Stroke,
   strokes: [Stroke],
   repetitions: [Repetition],
 ) {
-  require marks.are_in_order(repetitions)
+  require marks.share_no_stroke(repetitions)
   claim repetitions.sum(one => times_played(stroke, strokes, one))
     == if repetitions.any(one => belongs_to(stroke.time, one)) {
       strokes.count(one => one == stroke)
@@ -141,7 +141,7 @@ pub spec fn total_played(strokes: [Stroke], repetitions: [Repetition]) -> Int {
 }
 
 pub proof fn repetitions_share_out_the_strokes(strokes: [Stroke], repetitions: [Repetition]) {
-  require marks.are_in_order(repetitions)
+  require marks.share_no_stroke(repetitions)
   claim total_played(strokes, repetitions)
     == strokes.count(stroke => repetitions.any(one => belongs_to(stroke.time, one)))
 

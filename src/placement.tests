@@ -1,3 +1,5 @@
+import ./marks_file
+
 fn stroke(ms: Int, name: Str = "gin") -> Stroke {
   Stroke { time: 1ms * ms, verdict: :named(name), strength: 50 }
 }
@@ -85,7 +87,7 @@ test "with any marks and pauses, each stroke is in its own repetition once" (
 }
 
 test "strokes in a pause aren't summarized, and the pause doesn't shift what follows" {
-  repetitions = marks.parse("1 2\n5 6", 1m).repetitions
+  repetitions = marks_file.parse("1 2\n5 6", 1m).repetitions
   strokes = [1000, 1500, 1939, 1940, 2000, 3000, 4939, 4940, 5500].map(ms => stroke(ms))
   expect find_places(strokes, repetitions)
       .map(place => place.strokes.map(one => one.stroke.time.ms()))
@@ -94,7 +96,7 @@ test "strokes in a pause aren't summarized, and the pause doesn't shift what fol
 
 test "the last stroke before a pause is summarized, however close it is to the end mark" {
   strokes = [1000, 1970, 5000, 5970].map(ms => stroke(ms))
-  places = find_places(strokes, marks.parse("1 2\n5 6", 1m).repetitions)
+  places = find_places(strokes, marks_file.parse("1 2\n5 6", 1m).repetitions)
   expect places.map(place => place.strokes.size) == [2, 2]
 }
 
@@ -112,7 +114,8 @@ test "every stroke between a start and an end that she wrote is summarized once"
   }
 
   strokes = Set.of(times).keys().sorted().map(time => stroke(10 * Int(time)))
-  placed = find_places(strokes, marks.parse(text, end).repetitions).flat_map(place => place.strokes)
+  placed =
+    find_places(strokes, marks_file.parse(text, end).repetitions).flat_map(place => place.strokes)
   for one in strokes {
     count = placed.count(played => played.stroke == one)
     is_marked = written.any(((from, to)) => from <= one.time < to)

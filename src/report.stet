@@ -125,7 +125,7 @@ fn outside_count(strokes: [Stroke], repetitions: [Repetition]) -> Int {
 // The lines at the places, outside the repetitions, taken for the room and dropped add up to the
 // whole list.
 pub proof fn each_line_is_counted_once(lines: [Line], repetitions: [Repetition]) {
-  require marks.are_in_order(repetitions)
+  require marks.share_no_stroke(repetitions)
 
   spec strokes = labeling.strokes_in(lines)
   claim if placement.find_places(strokes, repetitions) returns places {

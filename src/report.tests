@@ -1,3 +1,5 @@
+import ./marks_file
+
 // These tests compare the printed figures with ones that are worked out from what was played.
 type Jitter = Int where -15 <= it <= 15
 type Heard = gin | tan | unsure | unmatched
@@ -150,7 +152,8 @@ test "a corrected line says so in the list, and counts under its plain name" {
 
     """
 
-  places = placement.find_places(labeling.strokes_in(lines), marks.parse("0\n1\n2", 2s).repetitions)
+  places =
+    placement.find_places(labeling.strokes_in(lines), marks_file.parse("0\n1\n2", 2s).repetitions)
   expect rows_of(of_places(places, 2)) == [["0.0", "0", "0", "70", "2/2", "gin", "×2"]]
 }
 
