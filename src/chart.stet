@@ -2,7 +2,7 @@
 // be read without color.
 import markup
 import math { pi }
-import ./labeling { Stroke }
+import ./listing { Stroke }
 import ./marks { Repetition }
 import ./placement { Place }
 import ./report

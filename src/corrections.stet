@@ -1,9 +1,9 @@
 // Reads the corrections that she makes to the list, and carries them out.
 import unicode
-import ./labeling { Labeled, Line, Stroke }
+import ./listing { Labeled, Line, Stroke }
+import ./percent { Percent }
 import ./typed_lines
 import ./typed_name
-import ./verdict { Percent }
 
 // A line can be named or dropped from this far away.
 const reach = 20ms
@@ -138,23 +138,23 @@ spec fn are_apart(added: [Line], heard: [Line]) -> Bool {
 }
 
 fn merged(heard: [Line], added: [Line]) -> List<Line> {
-  proved require labeling.is_in_order(heard) and are_apart(added, heard)
+  proved require listing.is_in_order(heard) and are_apart(added, heard)
   claim result.size == heard.size + added.size
   claim every line in heard { result.has(line) }
   claim every line in added { result.has(line) }
-  claim labeling.is_in_order(result)
+  claim listing.is_in_order(result)
 
   (heard + added).sorted_by(line => line.time())
 }
 
 pub fn apply(corrections: [Correction], labeled: Labeled) -> List<Line> {
-  proved require labeling.is_in_order(labeled.lines)
+  proved require listing.is_in_order(labeled.lines)
 
   // A line that she hasn't corrected changes in nothing but its strength.
   claim if succeeds {
     every at, was in labeled.lines {
       (any one in corrections { applies_to(one, labeled.lines, at) })
-        or any line in result { labeling.is_same_but_for_strength(line, was) }
+        or any line in result { listing.is_same_but_for_strength(line, was) }
     }
   }
 
@@ -178,7 +178,7 @@ pub fn apply(corrections: [Correction], labeled: Labeled) -> List<Line> {
     result.size == labeled.lines.size + corrections.count(one => one.change is :add(_, _))
   }
 
-  claim if succeeds { labeling.is_in_order(result) }
+  claim if succeeds { listing.is_in_order(result) }
 
   var heard = copy labeled.lines, added = List<Line>(), corrected = Set<Int>()
   for done, correction in corrections {
@@ -214,5 +214,5 @@ pub fn apply(corrections: [Correction], labeled: Labeled) -> List<Line> {
     }
   }
 
-  merged(labeling.scaled(heard, labeled.amplitudes), added)
+  merged(listing.scaled(heard, labeled.amplitudes), added)
 }

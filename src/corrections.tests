@@ -65,7 +65,7 @@ fn gins(sounds: [(Duration, F64)]) -> Labeled {
   lines =
     sounds.map(((time, _)) => Line.stroke(Stroke { time, verdict: :named("gin"), strength: 0 }))
   amplitudes = sounds.map(((_, amplitude)) => amplitude)
-  Labeled { lines: labeling.scaled(lines, amplitudes), amplitudes }
+  Labeled { lines: listing.scaled(lines, amplitudes), amplitudes }
 }
 
 const three_gins = gins([(1s, 1000.0), (1.03s, 14.0), (2s, 7.0)])
@@ -103,7 +103,7 @@ test "a line can't be corrected twice, even in the same way" {
 
 test "strengths are scaled from the amplitudes, and an added one is left out of that" {
   lines = corrected_by("1 drop\n2 name tàn\n3 add 100 gin\n4 add 3 gin")
-  expect labeling.strokes_in(lines).map(stroke => stroke.strength) == [100, 50, 100, 3]
+  expect listing.strokes_in(lines).map(stroke => stroke.strength) == [100, 50, 100, 3]
 }
 
 // Times come in steps of 2.5 ms, so that many are tied, or are exactly 5 or 20 ms apart.
@@ -130,7 +130,7 @@ fn labeled_from(sounds: [(Gap, Kind, u8)]) -> Labeled {
   }
 
   amplitudes = sounds.map(((_, _, level)) => F64(level) + 1.0)
-  Labeled { lines: labeling.scaled(lines, amplitudes), amplitudes }
+  Labeled { lines: listing.scaled(lines, amplitudes), amplitudes }
 }
 
 // This and the next two functions are a slow model, which is written from the ticket's words.

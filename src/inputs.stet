@@ -3,7 +3,7 @@ import io
 import ./clipping
 import ./corrections
 import ./examples { ExampleSet, Take }
-import ./labeling { Labeled, Line, Stroke }
+import ./listing { Labeled, Line, Stroke }
 import ./marks { Mark }
 import ./marks_file
 import ./opening
@@ -60,7 +60,7 @@ pub fn corrected(
   names: [Text],
   recording_length: Duration,
 ) -> List<Line> {
-  proved require labeling.is_in_order(labeled.lines)
+  proved require listing.is_in_order(labeled.lines)
   claim before corrections.apply(wanted, uncorrected) {
     corrections.parse returned wanted and identical(uncorrected, labeled)
   }

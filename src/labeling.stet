@@ -2,81 +2,21 @@
 import parallel
 import ./attacks
 import ./kit { Kit }
+import ./listing { Labeled, Line, Stroke }
+import ./percent
 import ./separation { Evidence }
 import ./shape
 import ./sound { Sound }
 import ./spectrum
-import ./verdict { Match, Percent, Verdict }
-
-pub type Origin = labeled | named_by_hand | added_by_hand
-
-// A heard stroke's `strength` is its amplitude, as a percentage of the strongest heard stroke's.
-pub data Stroke { time: Duration, verdict: Verdict, strength: Percent, origin: Origin = :labeled }
-
-// A line of the list. A sound that's taken for the room, or that she has dropped, isn't a stroke,
-// so it has only a time.
-pub type Line = stroke(Stroke) | room(Duration) | dropped(Duration)
-
-pub fn Line.time(self) -> Duration {
-  match self {
-    :stroke(stroke) => stroke.time
-    :room(time) | :dropped(time) => time
-  }
-}
-
-pub fn Line.has_origin(self, origin: Origin) -> Bool {
-  self is :stroke(stroke) and stroke.origin == origin
-}
-
-pub spec fn is_in_order(lines: [Line]) -> Bool {
-  every later in 0..lines.size {
-    every earlier in 0..later { lines[earlier].time() < lines[later].time() }
-  }
-}
-
-pub fn strokes_in(lines: [Line]) -> List<Stroke> {
-  claim result.map(stroke => Line.stroke(stroke))
-    == lines.filter(line => line is not :room(_) | :dropped(_))
-
-  lines.filter_map(line => if line is :stroke(stroke) { stroke } else { none })
-}
+import ./verdict { Match, Verdict }
 
 // A sound that matches no type is taken for the room, if it's this soon after one that does.
 const reflection_time = 80ms
-
-fn percent(part: F64, whole: F64) -> Percent {
-  if part == 0.0 { return 0 }
-  (100.0 * part / whole).round().to_int(0, 100) else panic("a part is between 0 and its whole")
-}
 
 fn largest(amounts: [F64]) -> F64 {
   var most = 0.0
   for amount in amounts { most = max(most, amount) }
   most
-}
-
-pub spec fn is_same_but_for_strength(line: Line, was: Line) -> Bool {
-  match (line, was) {
-    (:stroke(now), :stroke(then)) => now == Stroke { ..then, strength: now.strength }
-    else => line == was
-  }
-}
-
-// Returns the lines with each stroke's strength worked out afresh from its amplitude.
-pub fn scaled(lines: [Line], amplitudes: [F64]) -> List<Line> {
-  require amplitudes.size == lines.size
-  claim result.size == lines.size
-  claim every i, line in lines { is_same_but_for_strength(result[i], line) }
-
-  var strongest = 0.0
-  for i, line in lines {
-    if line is :stroke(_) { strongest = max(strongest, amplitudes[i]) }
-  }
-
-  List.filled_by(lines.size, i => {
-    :stroke(stroke) = lines[i] else return lines[i]
-    :stroke(Stroke { ..stroke, strength: percent(amplitudes[i], strongest) })
-  })
 }
 
 spec fn uses_her_names(judged: Verdict, learned: Kit) -> Bool {
@@ -104,11 +44,11 @@ fn verdict_on(learned: Kit, evidence: Evidence) -> Verdict {
   largest_share = largest(evidence.by_type.map(one => one.share))
   verdict.judge(List.filled_by(learned.types.size, k => Match {
     name: learned.types[k].name,
-    fit: percent(least_misfit, evidence.by_type[k].misfit),
+    fit: percent.of(least_misfit, evidence.by_type[k].misfit),
     share: if evidence.largest_without_rings == k {
       100
     } else {
-      percent(evidence.by_type[k].share, largest_share)
+      percent.of(evidence.by_type[k].share, largest_share)
     },
   }))
 }
@@ -164,11 +104,8 @@ fn lines_for(heard: [Heard]) -> List<Line> {
     :stroke(Stroke { time, verdict, strength: 0 })
   })
 
-  scaled(unscaled, heard.map(one => one.amplitude))
+  listing.scaled(unscaled, heard.map(one => one.amplitude))
 }
-
-// The uncorrected list. Every line has an amplitude, since she may name even the room's.
-pub data Labeled { lines: List<Line>, amplitudes: List<F64> } where amplitudes.size == lines.size
 
 pub fn label(learned: Kit, recording: Sound) -> Labeled {
   // There's one line for each attack, at the time of the attack's own sample.
@@ -178,7 +115,7 @@ pub fn label(learned: Kit, recording: Sound) -> Labeled {
   }
 
   // No two lines share a time, and they're in order.
-  claim is_in_order(result.lines)
+  claim listing.is_in_order(result.lines)
 
   claim every line in result.lines {
     if line is :stroke(stroke) { uses_her_names(stroke.verdict, learned) }

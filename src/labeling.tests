@@ -10,7 +10,7 @@ fn is_masked(hit: Hit, earlier: [Hit]) -> Bool {
 
 fn only_strokes(lines: [Line]) -> List<Stroke> {
   expect lines.all(line => line is :stroke(_))
-  strokes_in(lines)
+  listing.strokes_in(lines)
 }
 
 fn expect_labeled(learned: Kit, studio: Studio, hits: [Hit]) {
@@ -186,5 +186,5 @@ test "the strokes and their strengths are the same without the room" (
   heard = heard_from(sounds)
   lines = lines_for(heard)
   dry = heard.filter(one => not lines.has(:room(one.time)))
-  expect strokes_in(lines) == only_strokes(lines_for(dry))
+  expect listing.strokes_in(lines) == only_strokes(lines_for(dry))
 }

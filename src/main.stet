@@ -7,6 +7,7 @@ import ./chart_file
 import ./inputs
 import ./kit
 import ./labeling
+import ./listing
 import ./marks
 import ./marks_file
 import ./opening
@@ -50,15 +51,15 @@ fn run(options: Options) {
   claim before inputs.corrected(_, uncorrected, _, _) { labeling.label returned uncorrected }
   claim before report.of_strokes(listed) {
     if options.corrections is none {
-      labeling.label returned labeling.Labeled { lines: listed, .. }
+      labeling.label returned listing.Labeled { lines: listed, .. }
     } else {
       inputs.corrected returned listed
     }
   }
 
-  claim before labeling.strokes_in(listed) {
+  claim before listing.strokes_in(listed) {
     if options.corrections is none {
-      labeling.label returned labeling.Labeled { lines: listed, .. }
+      labeling.label returned listing.Labeled { lines: listed, .. }
     } else {
       inputs.corrected returned listed
     }
@@ -68,7 +69,7 @@ fn run(options: Options) {
   claim if options.opens_with is none { opening.move_marks never called }
   claim before opening.move_marks(tapped, candidates, chosen) {
     inputs.read_marks returned marks_file.Written { marks: tapped, .. }
-      and labeling.strokes_in returned candidates
+      and listing.strokes_in returned candidates
       and inputs.opening_name returned chosen
   }
 
@@ -82,14 +83,14 @@ fn run(options: Options) {
   claim before report.of_repetitions(_, marked) { placement.find_places(_, marked) returned _ }
   claim before chart.draw(_, _, _, marked, _) { placement.find_places(_, marked) returned _ }
 
-  claim before report.of_repetitions(counted, _) { labeling.strokes_in returned counted }
+  claim before report.of_repetitions(counted, _) { listing.strokes_in returned counted }
   claim before placement.find_places(placed, marked) {
-    labeling.strokes_in returned placed and marks.share_no_stroke(marked)
+    listing.strokes_in returned placed and marks.share_no_stroke(marked)
   }
 
   claim before report.of_places(summarized, _) { placement.find_places returned summarized }
   claim before chart.draw(_, _, drawn, _, averaged) {
-    labeling.strokes_in returned drawn and placement.find_places returned averaged
+    listing.strokes_in returned drawn and placement.find_places returned averaged
   }
 
   found = inputs.read_examples(options.examples.path())
@@ -113,7 +114,7 @@ fn run(options: Options) {
     labeled.lines
   }
 
-  strokes = labeling.strokes_in(lines)
+  strokes = listing.strokes_in(lines)
   moved = if options.marks is some(file) and opening_name is some(name) {
     inputs.moved_marks(file.path(), written.marks, strokes, name)
   } else {

@@ -1,5 +1,5 @@
 // Moves her marks onto the stroke that opens the phrase.
-import ./labeling { Stroke }
+import ./listing { Stroke }
 import ./marks { Mark, Repetition }
 
 // A mark can move this far.

@@ -39,7 +39,7 @@ const other_verdicts: List<Verdict> = [
 
 test "only a stroke that has the name outright or by hand draws a mark" {
   other = Stroke { time: 1s, verdict: each(other_verdicts), strength: 100 }
-  gin = Stroke { ..gins([1.09s])[0], origin: each(labeling.Origin.all) }
+  gin = Stroke { ..gins([1.09s])[0], origin: each(listing.Origin.all) }
   expect onto_gin("1\n2", [other]).left == [1s, 2s]
   expect onto_gin("1\n2", [other, gin]).spans() == [(1.09s, 2s)]
 }

@@ -2,7 +2,7 @@
 // from her playing alone, and there's no grid.
 import math
 import ./alignment
-import ./labeling { Stroke }
+import ./listing { Stroke }
 import ./marks { Repetition, belongs_to }
 
 // A stroke can be this far from its place, at its own repetition's tempo.

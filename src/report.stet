@@ -3,7 +3,7 @@ import printf
 import unicode
 import ./examples { ExampleSet }
 import ./kit
-import ./labeling { Line, Stroke }
+import ./listing { Line, Stroke }
 import ./marks { Repetition }
 import ./opening
 import ./placement { Place }
@@ -98,7 +98,7 @@ pub fn of_corrections(lines: [Line]) -> Text {
 pub fn of_strokes(lines: [Line]) -> Text {
   if lines.is_empty() { return "No strokes were heard.\n" }
 
-  strokes = labeling.strokes_in(lines)
+  strokes = listing.strokes_in(lines)
   uncertain = strokes.count(stroke => stroke.verdict is not :named(_))
   var heading = "Strokes: {strokes.size}, with {uncertain} uncertain"
   room = room_count(lines)
@@ -127,7 +127,7 @@ fn outside_count(strokes: [Stroke], repetitions: [Repetition]) -> Int {
 pub proof fn each_line_is_counted_once(lines: [Line], repetitions: [Repetition]) {
   require marks.share_no_stroke(repetitions)
 
-  spec strokes = labeling.strokes_in(lines)
+  spec strokes = listing.strokes_in(lines)
   claim if placement.find_places(strokes, repetitions) returns places {
     placement.total_counted(places)
         + outside_count(strokes, repetitions)

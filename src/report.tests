@@ -1,10 +1,12 @@
 import ./marks_file
 
 // These tests compare the printed figures with ones that are worked out from what was played.
+import ./percent { Percent }
+
 type Jitter = Int where -15 <= it <= 15
 type Heard = gin | tan | unsure | unmatched
 
-type Played { late_ms: Jitter, strength: verdict.Percent, heard: Heard }
+type Played { late_ms: Jitter, strength: Percent, heard: Heard }
 
 // One repetition of a phrase that has three places, any of which she may leave out.
 type Pass { pause_ms: u8, slower: u8, strokes: [Played?; 3] }
@@ -153,7 +155,7 @@ test "a corrected line says so in the list, and counts under its plain name" {
     """
 
   places =
-    placement.find_places(labeling.strokes_in(lines), marks_file.parse("0\n1\n2", 2s).repetitions)
+    placement.find_places(listing.strokes_in(lines), marks_file.parse("0\n1\n2", 2s).repetitions)
   expect rows_of(of_places(places, 2)) == [["0.0", "0", "0", "70", "2/2", "gin", "×2"]]
 }
 

@@ -1,6 +1,5 @@
 // Decides whether a stroke can be given one name.
-
-pub type Percent = Int where 0 <= it <= 100
+import ./percent { Percent }
 
 // How well one type matches a stroke. Each measure is a percentage of the best type's.
 pub data Match {
