@@ -40,16 +40,12 @@ fn verdict_on(learned: Kit, evidence: Evidence) -> Verdict {
     return :unmatched
   }
 
-  // A type that a ring hid from the patch is still a contender, so the stroke is then uncertain.
   largest_share = largest(evidence.by_type.map(one => one.share))
   verdict.judge(List.filled_by(learned.types.size, k => Match {
     name: learned.types[k].name,
     fit: percent.of(least_misfit, evidence.by_type[k].misfit),
-    share: if evidence.largest_without_rings == k {
-      100
-    } else {
-      percent.of(evidence.by_type[k].share, largest_share)
-    },
+    share: percent.of(evidence.by_type[k].share, largest_share),
+    is_largest_without_rings: evidence.largest_without_rings == k,
   }))
 }
 

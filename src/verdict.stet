@@ -1,11 +1,15 @@
 // Decides whether a stroke can be given one name.
 import ./percent { Percent }
 
-// How well one type matches a stroke. Each measure is a percentage of the best type's.
+// How well one type matches a stroke. `fit` and `share` are percentages of the best type's.
 pub data Match {
   name: Text,
   fit: Percent,    // How closely this type alone explains the stroke.
   share: Percent,  // How much of this type there is when all the types are mixed.
+
+  // In fast playing, a ring can hide the right type from both of those. So the types are also mixed
+  // once the rings are subtracted, and this is true for the largest.
+  is_largest_without_rings: Bool = false,
 }
 
 // Fits are about equal from this percentage on.
@@ -28,11 +32,15 @@ pub fn Verdict.names(self) -> List<Text> {
   }
 }
 
-fn Match.is_close(self) -> Bool { @fit >= close_fit or @share >= close_share }
+fn Match.is_contender(self) -> Bool {
+  @fit >= close_fit or @share >= close_share or @is_largest_without_rings
+}
 
 pub fn judge(matches: [Match]) -> Verdict {
-  // A stroke is uncertain exactly when two or more types come close to the best.
-  spec close = matches.count(one => one.fit >= 80 or one.share >= 60)
+  // A stroke is uncertain exactly when two or more types are contenders: each comes close to the
+  // best, or is the largest without the rings.
+  spec close =
+    matches.count(one => one.fit >= 80 or one.share >= 60 or one.is_largest_without_rings)
   claim (result is :uncertain(_)) == (close >= 2)
   claim (result is :named(_)) == (close == 1)
 
@@ -48,7 +56,7 @@ pub fn judge(matches: [Match]) -> Verdict {
     any one in matches { one.name == name }
   }
 
-  contenders = matches.filter(one => one.is_close())
+  contenders = matches.filter(one => one.is_contender())
   match contenders {
     [] => :unmatched
     [only] => :named(only.name)
@@ -73,6 +81,10 @@ const best = Match { name: "pin", fit: 100, share: 100 }
 expect judge([Match { name: "gin", fit: 79, share: 59 }, best]) == :named("pin")
 expect judge([Match { name: "gin", fit: 80, share: 0 }, best]) == :uncertain(["pin", "gin"])
 expect judge([Match { name: "gin", fit: 10, share: 60 }, best]) == :uncertain(["pin", "gin"])
+
+const hidden = Match { name: "gin", fit: 10, share: 0, is_largest_without_rings: true }
+
+expect judge([hidden, best]) == :uncertain(["pin", "gin"])
 
 expect judge([best]).heard_at(1999us) == :at_start("pin")
 expect judge([best]).heard_at(2ms) == :named("pin")
