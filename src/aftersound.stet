@@ -5,7 +5,7 @@ import ./change_point
 import ./ring { Ring, ring_length }
 import ./sound { Sound }
 
-// A sound this soon after a stroke belongs to it, if its attack is under half as strong.
+// A sound this soon after a stroke is part of it, if its attack is under half as strong.
 const reflection_time = 80ms
 
 const attack_length = 10ms
@@ -67,15 +67,15 @@ fn Cracks.is_echo(self, onset: Int, stroke: Int) -> Bool {
   false
 }
 
-// What a later sound is measured against.
-type Stroke { start: Int, strength: F64, ring: Ring, cracks: Cracks }
+// The example, as a later sound is measured against it.
+type Reference { start: Int, strength: F64, ring: Ring, cracks: Cracks }
 
-fn Stroke.outweighs_crack(self, at: Int) -> Bool {
+fn Reference.outweighs_crack(self, at: Int) -> Bool {
   @cracks.strength(at) < @cracks.strength(@start) / 2.0
 }
 
 // Returns whether the sound from this sample on is under half as strong as the stroke.
-fn Stroke.outweighs(self, at: Int, allowance: F64) -> Bool {
+fn Reference.outweighs(self, at: Int, allowance: F64) -> Bool {
   leftover = @ring.leftover(at, attack_length)
   if leftover < @strength / 2.0 { return true }
 
@@ -88,25 +88,25 @@ fn Stroke.outweighs(self, at: Int, allowance: F64) -> Bool {
 
 // Returns whether an attack comes soon enough after a stroke, and is under half as strong. `next`
 // is the attack after it, or the sound's end.
-pub fn belongs_to(sound: Sound, attack: Int, next: Int, stroke: Int) -> Bool {
+pub fn is_part_of(sound: Sound, attack: Int, next: Int, stroke: Int) -> Bool {
   if sound.time_of(attack - stroke) >= reflection_time { return false }
   cracks = Cracks(sound, stroke)
   onset = cracks.onset_of(attack)
   ringing = Ring(sound, stroke, onset)
   strength = ringing.leftover(stroke, attack_length)
-  first = Stroke { start: stroke, strength, ring: ringing, cracks }
+  reference = Reference { start: stroke, strength, ring: ringing, cracks }
 
   // Some of a loud echo is learned as part of the ring, and subtracted with it. Its crack isn't.
-  is_echo = first.cracks.is_echo(onset, stroke)
-  if is_echo and not first.outweighs_crack(onset) { return false }
+  is_echo = reference.cracks.is_echo(onset, stroke)
+  if is_echo and not reference.outweighs_crack(onset) { return false }
   allowance = if is_echo { echo_allowance } else { ring_allowance }
-  if not first.outweighs(onset, allowance) { return false }
+  if not reference.outweighs(onset, allowance) { return false }
 
   // A second stroke that's close behind a reflection isn't found as an attack of its own.
   end = min(next - sound.samples_in(attack_length), stroke + sound.samples_in(reflection_time))
   for at in attack..end by sound.samples_in(search_step) {
     is_judged = (at - onset).abs() <= sound.samples_in(lead_in)
-    if not is_judged and not first.outweighs(at, search_allowance) { return false }
+    if not is_judged and not reference.outweighs(at, search_allowance) { return false }
   }
 
   true

@@ -41,11 +41,11 @@ pub fn find(sound: Sound) -> Found {
   claim are_in_order(result.attacks, sound)
 
   heard = scan(sound)
-  room = echoes.measure(sound, heard)
-  if room.is_empty() { return Found { attacks: heard } }
+  measured = echoes.measure(sound, heard)
+  if measured.is_empty() { return Found { attacks: heard } }
 
   // Canceling an echo that isn't there would add one.
-  dry = echoes.cancel(sound, room)
+  dry = echoes.cancel(sound, measured)
   attacks = scan(dry)
   if attacks.size <= heard.size { Found { attacks, dry } } else { Found { attacks: heard } }
 }

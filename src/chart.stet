@@ -11,7 +11,7 @@ import ./verdict { Verdict }
 const margin = 24.0
 const heading_height = 72.0
 const line_gap = 20.0
-const staff_padding = 56.0  // This is room for a staff's title and its scale.
+const staff_padding = 56.0  // This is space for a staff's title and its scale.
 const min_staff_width = 960.0
 const width_per_place = 24.0
 

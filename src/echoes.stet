@@ -115,24 +115,24 @@ pub fn measure(sound: Sound, attacks: [Int]) -> List<Echo> {
   // A crack still resembles itself a little when it's slightly out of line, so each echo that's
   // taken also accounts for some of the gain beside it.
   width = sound.samples_in(smear)
-  var room = List<Echo>(), total = 0.0, left = copy gains
+  var found = List<Echo>(), total = 0.0, left = copy gains
   while delays.max_by(at => left[at].abs()) is some(delay) {
     gain = left[delay]
     total += gain.abs()
     if gain.abs() < faintest_gain or total > max_total_gain { break }
-    room.push(Echo { delay, gain })
+    found.push(Echo { delay, gain })
     for shift in -width..=width { left[delay + shift] -= gain * gains[shift.abs()] }
   }
 
-  room
+  found
 }
 
 // Returns the sound without these echoes. It's turned down, so that no sample can overflow.
-pub fn cancel(sound: Sound, room: [Echo]) -> Sound {
+pub fn cancel(sound: Sound, echoes: [Echo]) -> Sound {
   var dry = copy sound
   for at in 0..dry.samples.size {
     var sample = (1.0 - max_total_gain) * F64(dry.samples[at])
-    for echo in room { sample -= echo.gain * dry.sample(at - echo.delay) }
+    for echo in echoes { sample -= echo.gain * dry.sample(at - echo.delay) }
     dry.samples[at] = F32(sample)
   }
 

@@ -33,12 +33,12 @@ test "a loop that's made from one sample has no echo, even if it's accented" {
 
 test "canceling a room's echoes leaves the dry sound, turned down" {
   dry = Studio {}.record(drum.free_phrase(1, 2))
-  room = [(23ms, 0.2), (41ms, -0.14), (67ms, 0.1), (131ms, 0.05)].map(((delay, gain)) => Echo {
+  echoes = [(23ms, 0.2), (41ms, -0.14), (67ms, 0.1), (131ms, 0.05)].map(((delay, gain)) => Echo {
     delay: dry.samples_in(delay),
     gain,
   })
 
-  for at, sample in cancel(drum.with_echoes(dry, 0.2), room).samples {
+  for at, sample in cancel(drum.with_echoes(dry, 0.2), echoes).samples {
     expect F64(sample).is_near(0.1 * dry.sample(at), 1e-6)
   }
 }

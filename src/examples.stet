@@ -61,11 +61,11 @@ fn flaw_of(analyzer: Analyzer, all_attacks: [Int], attack: Int, peak_power: F64)
 }
 
 // Returns the attacks that aren't just the room's answer to an earlier one, each with its shape.
-fn strokes_in(analyzer: Analyzer, all_attacks: [Int]) -> List<(Int, Shape)> {
+fn without_aftersounds(analyzer: Analyzer, all_attacks: [Int]) -> List<(Int, Shape)> {
   var strokes = List<(Int, Shape)>()
   for i, attack in all_attacks {
     next = all_attacks.get(i + 1) else analyzer.sound.samples.size
-    if strokes.any(((stroke, _)) => aftersound.belongs_to(analyzer.sound, attack, next, stroke)) {
+    if strokes.any(((stroke, _)) => aftersound.is_part_of(analyzer.sound, attack, next, stroke)) {
       continue
     }
 
@@ -93,7 +93,7 @@ fn flag_faint(edit examples: [Example]) {
 fn examples_in(source: Take) -> List<Example> {
   found = attacks.find(source.sound)
   analyzer = shape.analyzer_for(found.dry else source.sound, spectrum.band_count(source.sound.rate))
-  strokes = strokes_in(analyzer, found.attacks)
+  strokes = without_aftersounds(analyzer, found.attacks)
   all_attacks = strokes.map(((attack, _)) => attack)
   var examples = strokes.map(((attack, measured)) => {
     flaw = flaw_of(analyzer, all_attacks, attack, measured.peak_power())

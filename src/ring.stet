@@ -7,7 +7,8 @@ import ./sound { Sound }
 // sound can't tell close notes apart, but the same notes ring on after it.
 pub const ring_length = 250ms
 
-// A ring is carried on from up to `ring_memory` of its past, but not from its stroke's crack.
+// A ring is carried on from up to `ring_memory` of its past, but not from the very start of
+// what's learned, where its stroke's crack may be.
 const ring_memory = 17ms
 const crack_length = 6ms
 
@@ -18,12 +19,18 @@ const ring_rate = 8000
 // Predicts a sample from the earlier ones that are whole strides before it, oldest first.
 pub type Ring { pub readonly sound: read Sound, stride: Int, weights: List<F64> }
 
-// Learns the ring that sounds for `length` from the sample `stroke`, to carry it on at about
-// `attack`.
-pub fn Ring.new(sound: Sound, stroke: Int, attack: Int, length: Duration = ring_length) -> Ring {
+// Learns the ring that sounds for `length` from the sample `learned_from`, to carry it on from
+// about the sample `carried_from`. The first is its stroke, or anywhere after that.
+pub fn Ring.new(
+  sound: Sound,
+  learned_from: Int,
+  carried_from: Int,
+  length: Duration = ring_length,
+) -> Ring {
   stride = sound.rate / ring_rate
-  memory = min(max(sound.time_of(attack - stroke) - crack_length, 0s), ring_memory)
-  heard = List.filled_by(sound.samples_in(length) / stride, i => sound.sample(stroke + stride * i))
+  memory = min(max(sound.time_of(carried_from - learned_from) - crack_length, 0s), ring_memory)
+  heard =
+    List.filled_by(sound.samples_in(length) / stride, i => sound.sample(learned_from + stride * i))
   filter = change_point.canceling_filter(heard, sound.samples_in(memory) / stride)
   Ring { sound, stride, weights: filter[1..].reversed() }
 }

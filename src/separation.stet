@@ -1,5 +1,5 @@
 // Explains the sound around an attack as a nonnegative mixture of the learned shapes: a new stroke,
-// the strokes beside it, what's still ringing, and the room.
+// the strokes beside it, what's still ringing, and the steady noise.
 import math
 import ./kit { Kit }
 import ./nmf { Column }
@@ -32,8 +32,8 @@ fn damped(ring: [F64], bands: Int) -> Column {
   })
 }
 
-// Returns the steady sound under the patch, such as hum or hiss.
-fn room(frames: [Spectrum], bands: Int) -> Column {
+// Returns the steady noise under the patch, such as hum or hiss.
+fn steady_noise(frames: [Spectrum], bands: Int) -> Column {
   steady = List.filled_by(bands, band => {
     frames.map(frame => frame[band]).sorted_by(power => power)[frames.size / 10]
   })
@@ -141,7 +141,7 @@ pub fn weigh(learned: Kit, analyzer: Analyzer, times: [Duration], index: Int) ->
   frames = middles.map(middle => analyzer.spectrum_at(middle))
   bands = frames[0].size
   candidates = learned.types.map(stroke_type => placed(stroke_type.shape, 0s, bands))
-  others = other_strokes(learned, ages_around(times, index), bands) + [room(frames, bands)]
+  others = other_strokes(learned, ages_around(times, index), bands) + [steady_noise(frames, bands)]
 
   weights = band_weights(frames, candidates, bands)
   patch = weighted(frames.flat_map(frame => frame), weights)

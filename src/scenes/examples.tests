@@ -16,8 +16,8 @@ fn write_tan(number: Int, heard: Sound) {
   write_file("kit/tan/{number}.wav", encoded(Sound { ..heard, samples }))
 }
 
-fn write_tans(room: fn(Sound) -> Sound) {
-  for number in 1..=3 { write_tan(number, room(open_stick(number))) }
+fn write_tans(reflected: fn(Sound) -> Sound) {
+  for number in 1..=3 { write_tan(number, reflected(open_stick(number))) }
 }
 
 // Plays slaps at these times and then a tap that's about 30 dB fainter, three times over.
