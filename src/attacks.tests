@@ -1,5 +1,6 @@
-import ./demo { Beat, Voice }
-import ./drum { Hit, Studio, Touch }
+import ./demo { Voice, demo_studio }
+import ./drum { Hit, Touch }
+import ./studio { HitOf, Studio }
 
 fn expect_found(studio: Studio, hits: [Hit]) { expect_found_in(studio.record(hits), hits) }
 
@@ -195,7 +196,7 @@ test "hum that cuts in after a few silent samples isn't a stroke" {
   expect find(Sound { rate: 16_000, samples }).attacks == []
 }
 
-fn expect_heard(recorded: Sound, beats: [Beat]) {
+fn expect_heard(recorded: Sound, beats: [HitOf<Voice>]) {
   expect_found_at(recorded, beats.map(beat => beat.time))
 }
 
@@ -210,11 +211,11 @@ test "every stroke of a long, fast run is found" (
 ) {
   voices = [if has_gin { Voice.gin } else { Voice.pin }, other]
   beats = demo.run(voices, 1us * gap, 3s / (1us * gap))
-  expect_heard(demo.record(seed, beats), beats)
+  expect_heard(demo_studio(seed).record(beats), beats)
 }
 
 // Every other stroke is a gin of this force, among pins and gins at full force.
-fn run_with_soft_gins(gap: Duration, force: F64) -> List<Beat> {
+fn run_with_soft_gins(gap: Duration, force: F64) -> List<HitOf<Voice>> {
   var beats = demo.run([Voice.pin, Voice.gin, Voice.gin, Voice.gin], gap, 40)
   for i in 1..beats.size by 2 { beats[i].force = force }
   beats
@@ -222,7 +223,7 @@ fn run_with_soft_gins(gap: Duration, force: F64) -> List<Beat> {
 
 test "a softer gin is found even if it leaves the ring no louder" {
   beats = run_with_soft_gins(68ms, 0.4)
-  expect_heard(demo.record(1, beats), beats)
+  expect_heard(demo_studio(1).record(beats), beats)
 }
 
 // A softer one is sometimes missed, as README.md says.
@@ -235,7 +236,7 @@ test "a gin is found however it meets a louder ring" (
   seed: u64,
 ) {
   beats = run_with_soft_gins(1us * gap, F64(percent) / 100.0)
-  expect_heard(demo.record(seed, beats), beats)
+  expect_heard(demo_studio(seed).record(beats), beats)
 }
 
 type StrokeCount = Int where 8 <= it <= 16
@@ -254,20 +255,22 @@ test "eight strokes are found among any number of ticks, or after three knocks" 
   steps: GapSteps,
   seed: u64,
 ) {
-  loud = List.filled_by(knocks, i => Beat { time: 100ms + 300ms * i, voice: :pax, force: 100.0 })
-  played = loud + List.filled_by(strokes, i => Beat { time: 1s + 44ms * steps * i, voice })
-  faint = List.filled_by(ticks, i => Beat { time: 1066ms + 132ms * i, voice: :tan, force: 0.007 })
-  expect_heard(demo.record(seed, played + faint, quiet_hiss), played)
+  loud =
+    List.filled_by(knocks, i => HitOf { time: 100ms + 300ms * i, touch: Voice.pax, force: 100.0 })
+  played = loud + List.filled_by(strokes, i => HitOf { time: 1s + 44ms * steps * i, touch: voice })
+  faint =
+    List.filled_by(ticks, i => HitOf { time: 1066ms + 132ms * i, touch: Voice.tan, force: 0.007 })
+  expect_heard(demo_studio(seed, quiet_hiss).record(played + faint), played)
 }
 
 test "a ring's own beating doesn't pass for a tick's power" (gap: RunGapMicros, seed: u64) {
   played = demo.run([Voice.gin, Voice.pin], 2us * gap, 16)
-  ticks = played.map(beat => Beat { time: beat.time + 1us * gap, voice: :tan, force: 0.01 })
-  expect_heard(demo.record(seed, played + ticks, quiet_hiss), played)
+  ticks = played.map(beat => HitOf { time: beat.time + 1us * gap, touch: Voice.tan, force: 0.01 })
+  expect_heard(demo_studio(seed, quiet_hiss).record(played + ticks), played)
 }
 
 test "eight gins are enough against ticks, even if their rings cancel each other" {
   played = demo.run([Voice.gin], 1ms * each(60..72), 8)
-  ticks = List.filled_by(20, i => Beat { time: 1.5s + 100ms * i, voice: :tan, force: 0.01 })
-  expect_heard(demo.record(1, played + ticks, quiet_hiss), played)
+  ticks = List.filled_by(20, i => HitOf { time: 1.5s + 100ms * i, touch: Voice.tan, force: 0.01 })
+  expect_heard(demo_studio(1, quiet_hiss).record(played + ticks), played)
 }

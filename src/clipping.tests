@@ -1,5 +1,6 @@
 import ./attacks
-import ./drum { Studio, loud_hands }
+import ./drum { loud_hands }
+import ./studio { Studio }
 
 fn found_in(sound: Sound) -> List<Int> { find(sound.samples.size, at => sound.sample(at)).sorted() }
 

@@ -2,11 +2,10 @@
 // crack is loud in every band, so they mask each other more than drum.tests's strokes do.
 import math { tau }
 import random { Rng }
-import ./examples
-import ./kit { Kit }
-import ./sound { Sound }
+import ./sound { SampleRate, Sound }
+import ./studio { HitOf, Playable, Studio, add_note }
 
-const rate = 22_050
+pub fn demo_studio(seed: u64, hiss: F64 = 0.0005) -> Studio { Studio { seed, rate: 22_050, hiss } }
 
 // `decay` is in seconds, and `crack` is the level of the noise.
 pub table Voice | hertz: [F64; 4]                | levels: [F64; 4]     | decay: F64 | crack: F64 {
@@ -16,49 +15,27 @@ pub table Voice | hertz: [F64; 4]                | levels: [F64; 4]     | decay:
   tan           | [350.0, 870.0, 1900.0, 3100.0] | [0.3, 0.3, 0.4, 0.4] | 0.05       | 1.2
 }
 
-pub data Beat { time: Duration, voice: Voice, force: F64 = 1.0 }
+pub Voice is Playable {
+  fn folder_name(self) -> Str { @name }
 
-fn add_beat(edit out: [F32], beat: Beat, edit rng: Rng) {
-  gain = 0.2 * beat.force
-  fade = (-1.0 / (beat.voice.decay * F64(rate))).exp()
-  for note, hertz in beat.voice.hertz {
-    turn = tau * hertz * (1.0 + 0.01 * rng.normal()) / F64(rate)
-    (cosine, sine) = (fade * turn.cos(), fade * turn.sin())
-    var real = gain * beat.voice.levels[note] * (1.0 + 0.1 * rng.normal()), imaginary = 0.0
-    for edit sample in out {
-      if real.abs() + imaginary.abs() < 1e-5 { break }
-      sample += F32(imaginary)
-      (real, imaginary) = (real * cosine - imaginary * sine, real * sine + imaginary * cosine)
+  fn add_to(self, edit out: [F32], force: F64, rate: SampleRate, edit rng: Rng) {
+    gain = 0.2 * force
+    fade = (-1.0 / (@decay * F64(rate))).exp()
+    for note, hertz in @hertz {
+      turn = tau * hertz * (1.0 + 0.01 * rng.normal()) / F64(rate)
+      add_note(edit out, gain * @levels[note] * (1.0 + 0.1 * rng.normal()), turn, fade)
+    }
+
+    for i, edit sample in out[..rate / 15] {
+      level = gain * @crack * (-F64(i) / (0.006 * F64(rate))).exp()
+      sample += F32(level * (2.0 * rng.float() - 1.0))
     }
   }
 
-  for i, edit sample in out[..rate / 15] {
-    level = gain * beat.voice.crack * (-F64(i) / (0.006 * F64(rate))).exp()
-    sample += F32(level * (2.0 * rng.float() - 1.0))
-  }
-}
-
-pub fn record(seed: u64, beats: [Beat], hiss: F64 = 0.0005) -> Sound {
-  var rng = random.new(seed), recorded = Sound { rate, samples: [] }
-  length = (beats.map(beat => beat.time).max() else 0s) + 500ms
-  for _ in 0..recorded.samples_in(length) { recorded.samples.push(F32(hiss * rng.normal())) }
-  for beat in beats {
-    start = recorded.samples_in(beat.time)
-    add_beat(edit recorded.samples[start..], beat, edit rng)
-  }
-
-  recorded
+  fn examples_take(self) -> Sound { demo_studio(100).record(run([self], 700ms, 3)) }
 }
 
 // Returns even strokes of one force, which go through the voices in turn.
-pub fn run(voices: [Voice], gap: Duration, count: Int) -> List<Beat> {
-  List.filled_by(count, i => Beat { time: 100ms + gap * i, voice: voices[i % voices.size] })
-}
-
-// Returns a kit that has every voice under its own name.
-pub fn whole_kit() -> Kit {
-  kit.learn(Voice.all.map(voice => {
-    recorded = record(100, run([voice], 700ms, 3))
-    examples.review(voice.name, [examples.Take { file: "take.wav", sound: recorded }])
-  }))
+pub fn run(voices: [Voice], gap: Duration, count: Int) -> List<HitOf<Voice>> {
+  List.filled_by(count, i => HitOf { time: 100ms + gap * i, touch: voices[i % voices.size] })
 }

@@ -3,9 +3,9 @@
 import math { tau }
 import random { Rng }
 import ./examples { ExampleSet }
-import ./kit { Kit }
 import ./sound { SampleRate, Sound }
 import ./spectrum
+import ./studio { HitOf, Playable, Studio, add_note, reviewed }
 
 const mode_hertz = [95.0, 240.0, 385.0, 520.0, 690.0, 910.0, 1270.0]
 
@@ -17,30 +17,22 @@ pub table Touch | modes: [F64; 7]                       | ring: F64 | crack: F64
   stick         | [0.05, 0.4, 0.4, 0.3, 0.3, 0.3, 0.3]  | 0.12      | 0.80       | 4000.0           | 0.006
 }
 
-pub data Hit { time: Duration, touch: Touch, force: F64 = 1.0 }
-
-pub data Studio { seed: u64 = 1, rate: SampleRate = 16_000, hiss: F64 = 0.0003, offset: F64 = 0.0 }
+pub type Hit = HitOf<Touch>
 
 fn varied(edit rng: Rng, value: F64, spread: F64) -> F64 { value * (spread * rng.normal()).exp() }
 
-fn add_modes(edit out: [F32], hit: Hit, rate: F64, edit rng: Rng) {
+fn add_modes(edit out: [F32], touch: Touch, force: F64, rate: F64, edit rng: Rng) {
   for mode, hertz in mode_hertz {
     turn = tau * varied(edit rng, hertz, 0.01) / rate
-    decay = (-(1.0 + hertz / 700.0) / (varied(edit rng, hit.touch.ring, 0.1) * rate)).exp()
-    (cosine, sine) = (decay * turn.cos(), decay * turn.sin())
-    var real = varied(edit rng, 0.15 * hit.force * hit.touch.modes[mode], 0.15), imaginary = 0.0
-    for edit sample in out {
-      sample += F32(imaginary)
-      (real, imaginary) = (real * cosine - imaginary * sine, real * sine + imaginary * cosine)
-      if real.abs() + imaginary.abs() < 1e-5 { break }
-    }
+    decay = (-(1.0 + hertz / 700.0) / (varied(edit rng, touch.ring, 0.1) * rate)).exp()
+    add_note(edit out, varied(edit rng, 0.15 * force * touch.modes[mode], 0.15), turn, decay)
   }
 }
 
-fn add_crack(edit out: [F32], hit: Hit, rate: F64, edit rng: Rng) {
-  feedback = 1.4 * (tau * hit.touch.crack_hertz / rate).cos()
-  decay = (-1.0 / (hit.touch.crack_time * rate)).exp()
-  var level = varied(edit rng, 0.1 * hit.force * hit.touch.crack, 0.15), last = 0.0, earlier = 0.0
+fn add_crack(edit out: [F32], touch: Touch, force: F64, rate: F64, edit rng: Rng) {
+  feedback = 1.4 * (tau * touch.crack_hertz / rate).cos()
+  decay = (-1.0 / (touch.crack_time * rate)).exp()
+  var level = varied(edit rng, 0.1 * force * touch.crack, 0.15), last = 0.0, earlier = 0.0
   for edit sample in out {
     (last, earlier) = (level * rng.normal() + feedback * last - 0.49 * earlier, last)
     sample += F32(last)
@@ -49,20 +41,15 @@ fn add_crack(edit out: [F32], hit: Hit, rate: F64, edit rng: Rng) {
   }
 }
 
-pub fn Studio.record(self, hits: [Hit]) -> Sound {
-  var rng = random.new(@seed), recorded = Sound { rate: @rate, samples: [] }
-  length = (hits.map(hit => hit.time).max() else 0s) + 500ms
-  for _ in 0..recorded.samples_in(length) {
-    recorded.samples.push(F32(@offset + @hiss * rng.normal()))
+pub Touch is Playable {
+  fn folder_name(self) -> Str { @name }
+
+  fn add_to(self, edit out: [F32], force: F64, rate: SampleRate, edit rng: Rng) {
+    add_modes(edit out, self, force, F64(rate), edit rng)
+    add_crack(edit out, self, force, F64(rate), edit rng)
   }
 
-  for hit in hits {
-    start = recorded.samples_in(hit.time)
-    add_modes(edit recorded.samples[start..], hit, F64(@rate), edit rng)
-    add_crack(edit recorded.samples[start..], hit, F64(@rate), edit rng)
-  }
-
-  recorded
+  fn examples_take(self) -> Sound { Studio { seed: 100 }.record(isolated(self, 4)) }
 }
 
 // An open stroke rings on in many notes, which can be close together. A note's level falls with its
@@ -83,23 +70,26 @@ pub const open_hand = OpenStroke { ..open_stick, ring: 0.12, crack: 0.3, tilt: 1
 
 // Returns a third of a second that has one stroke, 20 ms in. Every stroke's first 10 ms are equally
 // strong, so that a gain is an exact ratio of strengths.
-pub fn Studio.strike(self, stroke: OpenStroke) -> Sound {
-  var rng = random.new(@seed)
-  ages = List.filled_by(@rate * 32 / 100, i => F64(i) / F64(@rate))
-  crack = varied(edit rng, stroke.crack, 0.1)
+pub fn OpenStroke.struck_in(self, studio: Studio) -> Sound {
+  var rng = random.new(studio.seed)
+  ages = List.filled_by(studio.rate * 32 / 100, i => F64(i) / F64(studio.rate))
+  crack = varied(edit rng, @crack, 0.1)
   var wave = ages.map(age => crack * rng.normal() * (-age / 0.003).exp())
-  fades = ages.map(age => (-age / stroke.ring).exp())
-  turns = ages.map(age => tau * (age + stroke.glide * 0.03 * (1.0 - (-age / 0.03).exp())))
-  for hertz in stroke.hertz {
+  fades = ages.map(age => (-age / @ring).exp())
+  turns = ages.map(age => tau * (age + @glide * 0.03 * (1.0 - (-age / 0.03).exp())))
+  for hertz in @hertz {
     pitch = varied(edit rng, hertz, 0.01)
-    level = varied(edit rng, (210.0 / hertz).pow(stroke.tilt), 0.1)
+    level = varied(edit rng, (210.0 / hertz).pow(@tilt), 0.1)
     for i, edit sample in wave { sample += level * fades[i] * (pitch * turns[i]).sin() }
   }
 
-  attack = wave[..@rate / 100]
+  attack = wave[..studio.rate / 100]
   gain = 0.07 / (math.dot(attack, attack) / F64(attack.size)).sqrt()
-  padded = List.filled(@rate / 50, 0.0) + wave
-  Sound { rate: @rate, samples: padded.map(sample => F32(gain * sample + @hiss * rng.normal())) }
+  padded = List.filled(studio.rate / 50, 0.0) + wave
+  Sound {
+    rate: studio.rate,
+    samples: padded.map(sample => F32(gain * sample + studio.hiss * rng.normal())),
+  }
 }
 
 // Returns the first sound with the second added to it, at a delay and a gain.
@@ -195,11 +185,5 @@ pub fn isolated(touch: Touch, count: Int) -> List<Hit> {
 }
 
 pub fn example_set(name: Str, touch: Touch, count: Int, seed: u64 = 1) -> ExampleSet {
-  recorded = Studio { seed }.record(isolated(touch, count))
-  examples.review(name, [examples.Take { file: "take.wav", sound: recorded }])
-}
-
-// Returns a kit that has every touch, in order, under its own name.
-pub fn whole_kit() -> Kit {
-  kit.learn(Touch.all.map(touch => example_set(touch.name, touch, 4, seed: 100)))
+  reviewed(name, Studio { seed }.record(isolated(touch, count)))
 }

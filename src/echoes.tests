@@ -1,4 +1,5 @@
-import ./drum { Hit, Studio, Touch }
+import ./drum { Hit, Touch }
+import ./studio { Studio }
 
 fn echoes_of(recorded: Sound, hits: [Hit]) -> List<Echo> {
   measure(recorded, hits.map(hit => recorded.samples_in(hit.time)))

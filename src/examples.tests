@@ -1,6 +1,7 @@
 import random
 import ./clipping
-import ./drum { Hit, OpenStroke, Studio, Touch, mixed, open_hand, open_stick }
+import ./drum { Hit, OpenStroke, Touch, mixed, open_hand, open_stick }
+import ./studio { Studio }
 
 fn flaws(recorded: Sound) -> List<Flaw?> {
   review("gin", [Take { file: "a.wav", sound: recorded }]).examples.map(example => example.flaw)
@@ -23,7 +24,7 @@ test "examples add up across files of different sample rates" {
   expect review("pin", takes).clean_count() == 3
 }
 
-test "a silent file holds no examples" { expect flaws(Studio {}.record([])) == [] }
+test "a silent file holds no examples" { expect flaws(Studio {}.record<Touch>([])) == [] }
 
 test "a clipped stroke is set aside, but not one that just touches full scale" {
   var recorded = Studio {}.record(drum.isolated(:tone, 2))
@@ -166,11 +167,12 @@ type Sequel = echo | inverted_echo | new_stroke
 
 // Returns a stroke with a second sound after it, whose strength is exactly `gain` of its own.
 fn followed(studio: Studio, stroke: OpenStroke, sequel: Sequel, gap: Duration, gain: F64) -> Sound {
-  first = studio.strike(stroke)
+  first = stroke.struck_in(studio)
   match sequel {
     :echo => mixed(first, first, gap, gain)
     :inverted_echo => mixed(first, first, gap, -gain)
-    :new_stroke => mixed(first, Studio { ..studio, seed: ~studio.seed }.strike(stroke), gap, gain)
+    :new_stroke =>
+      mixed(first, stroke.struck_in(Studio { ..studio, seed: ~studio.seed }), gap, gain)
   }
 }
 
@@ -228,22 +230,23 @@ test "however a stroke rings, at least 98% of the sounds after it are judged rig
 
 test "a sound's strength is that of its whole attack, and not just of its crack" {
   (rate, gap) = (each(16_000, 44_100), each(25ms, 40ms, 70ms))
-  first = Studio { rate }.strike(open_stick)
-  click = Studio { rate, seed: 2 }.strike(OpenStroke { hertz: [] })
-  thud = Studio { rate, seed: 2 }.strike(open_hand)
+  first = open_stick.struck_in(Studio { rate })
+  click = OpenStroke { hertz: [] }.struck_in(Studio { rate, seed: 2 })
+  thud = open_hand.struck_in(Studio { rate, seed: 2 })
   expect flaws(mixed(first, click, gap, 0.35)) == [none]
   expect flaws(mixed(first, thud, gap, 0.7)) == [:crowded, :crowded]
 }
 
 test "a strong second stroke spoils an example, however soon after its echo it comes" {
   (first, second) = each((open_stick, open_hand), (open_stick, open_stick), (open_hand, open_hand))
-  flam = mixed(Studio {}.strike(first), Studio { seed: 2 }.strike(second), 1ms * each(26..60), 0.8)
+  flam =
+    mixed(first.struck_in(Studio {}), second.struck_in(Studio { seed: 2 }), 1ms * each(26..60), 0.8)
   expect flaws(mixed(flam, flam, 25ms, 0.3)) == [:crowded, :crowded]
 }
 
 test "a second stroke doesn't pass for a faint echo just because neither has a crack" {
-  first = Studio { rate: 44_100 }.strike(OpenStroke { ..open_stick, crack: 0.0 })
-  dull = Studio { rate: 44_100, seed: 2 }.strike(OpenStroke { ..open_hand, crack: 0.0 })
+  first = OpenStroke { ..open_stick, crack: 0.0 }.struck_in(Studio { rate: 44_100 })
+  dull = OpenStroke { ..open_hand, crack: 0.0 }.struck_in(Studio { rate: 44_100, seed: 2 })
   expect flaws(mixed(first, dull, each(30ms, 50ms, 70ms), 0.7)) == [:crowded, :crowded]
 }
 
@@ -290,6 +293,6 @@ test "copies of a stray stroke don't outvote the real examples" {
 }
 
 test "hiss isn't an example, even if the file opens with digital silence" {
-  hiss = Studio {}.record([])
+  hiss = Studio {}.record<Touch>([])
   expect flaws(Sound { ..hiss, samples: List.filled(2112, F32(0)) + hiss.samples }) == []
 }

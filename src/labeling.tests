@@ -1,6 +1,7 @@
-import ./demo { Voice }
-import ./drum { Hit, Studio, Touch, example_set }
+import ./demo { Voice, demo_studio }
+import ./drum { Hit, Touch, example_set }
 import ./report
+import ./studio { Studio, whole_kit }
 
 // A bass stroke has little but the low modes, so while they still ring it may rightly be uncertain.
 fn is_masked(hit: Hit, earlier: [Hit]) -> Bool {
@@ -28,18 +29,22 @@ fn expect_played(lines: [Line], hits: [Hit]) {
 }
 
 test "each stroke of a free phrase gets its own name and time" {
-  learned = drum.whole_kit()
+  learned = whole_kit(Touch.all)
   for seed in 0..8 {
     expect_labeled(learned, Studio { seed: u64(seed) }, drum.free_phrase(u64(seed), 12))
   }
 }
 
 test "the recording needn't have the examples' sample rate" {
-  expect_labeled(drum.whole_kit(), Studio { rate: each(11_025, 22_050) }, drum.free_phrase(1, 8))
+  expect_labeled(
+    whole_kit(Touch.all),
+    Studio { rate: each(11_025, 22_050) },
+    drum.free_phrase(1, 8),
+  )
 }
 
 test "in a room with echoes, each stroke is listed once under its own name" {
-  learned = drum.whole_kit()
+  learned = whole_kit(Touch.all)
   for seed in 0..3 {
     hits = drum.free_phrase(u64(seed), 12)
     heard = drum.with_echoes(Studio { seed: u64(seed) }.record(hits), 0.08)
@@ -49,7 +54,7 @@ test "in a room with echoes, each stroke is listed once under its own name" {
 
 test "both strokes of a flam are named" {
   hits = [Hit { time: 100ms, touch: :tone }, Hit { time: 130ms, touch: :stick }]
-  expect_labeled(drum.whole_kit(), Studio {}, hits)
+  expect_labeled(whole_kit(Touch.all), Studio {}, hits)
 }
 
 type FastGapMicros = Int where 55_000 <= it <= 125_000
@@ -61,16 +66,16 @@ test "no stroke of a fast run is given a ring's name" (
   seed: u64,
 ) {
   beats = demo.run([Voice.gin, Voice.pin, Voice.gin, third], 1us * gap, 24)
-  strokes = only_strokes(label(demo.whole_kit(), demo.record(seed, beats)).lines)
+  strokes = only_strokes(label(whole_kit(Voice.all), demo_studio(seed).record(beats)).lines)
   expect strokes.size == beats.size
   for i, beat in beats {
-    if strokes[i].verdict is :named(name) { expect name == beat.voice.name }
+    if strokes[i].verdict is :named(name) { expect name == beat.touch.name }
   }
 }
 
 test "strength follows how hard she played" {
   hits = [Hit { time: 100ms, touch: :tone }, Hit { time: 700ms, touch: :tone, force: 0.3 }]
-  strokes = only_strokes(label(drum.whole_kit(), Studio {}.record(hits)).lines)
+  strokes = only_strokes(label(whole_kit(Touch.all), Studio {}.record(hits)).lines)
   expect strokes[0].strength == 100 and 22 <= strokes[1].strength <= 38
 }
 
@@ -91,7 +96,7 @@ test "a sound that she has given two names is uncertain, and the others aren't" 
 test "a stroke that's half one type and half another is uncertain" {
   hand = each(Touch.bass, Touch.tone, Touch.slap)
   hits = [Hit { time: 100ms, touch: hand }, Hit { time: 100ms, touch: :stick }]
-  strokes = only_strokes(label(drum.whole_kit(), Studio {}.record(hits)).lines)
+  strokes = only_strokes(label(whole_kit(Touch.all), Studio {}.record(hits)).lines)
   expect strokes.size == 1
   expect Set.of(strokes[0].verdict.names()) == Set.of<Text>([hand.name, "stick"])
 }
@@ -99,7 +104,7 @@ test "a stroke that's half one type and half another is uncertain" {
 fn bass_only() -> Kit { kit.learn([example_set("gin", :bass, 3)]) }
 
 test "a beep isn't given a name, even if there's only one to give" {
-  var recording = Studio {}.record([])
+  var recording = Studio {}.record<Touch>([])
   for i in 2000..recording.samples.size { recording.samples[i] += F32(0.1 * (0.8 * F64(i)).sin()) }
   strokes = only_strokes(label(bass_only(), recording).lines)
   expect strokes.map(stroke => stroke.verdict) == [:unmatched]

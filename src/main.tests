@@ -1,8 +1,9 @@
 // Runs the real main on a simulated machine. The tests are in scenes/, with a file for each topic,
 // and these are the helpers that several of them use.
 import server/scenarios { write_file }
-import ./drum { Hit, Studio, isolated }
+import ./drum { Hit, isolated }
 import ./sound { Sound }
+import ./studio { Studio }
 
 // The file has a channel for each gain.
 pub fn encoded(recorded: Sound, gains: [F32] = [1.0]) -> List<u8> {

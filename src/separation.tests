@@ -1,4 +1,5 @@
-import ./drum { Hit, Studio, Touch }
+import ./drum { Hit, Touch }
+import ./studio { Studio, whole_kit }
 
 fn weigh_last(learned: Kit, hits: [Hit]) -> Evidence {
   // The last hit is drawn first, so that it comes out the same whatever precedes it.
@@ -8,7 +9,7 @@ fn weigh_last(learned: Kit, hits: [Hit]) -> Evidence {
 }
 
 test "a stroke fits its own type best, whichever louder one rings under it" {
-  learned = drum.whole_kit()
+  learned = whole_kit(Touch.all)
   for ringing in Touch.all {
     for touch in Touch.all {
       hits = [Hit { time: 100ms, touch: ringing }, Hit { time: 193ms, touch, force: 0.5 }]
@@ -18,7 +19,7 @@ test "a stroke fits its own type best, whichever louder one rings under it" {
 }
 
 test "a ring isn't counted in the next stroke's amplitude" {
-  learned = drum.whole_kit()
+  learned = whole_kit(Touch.all)
   tap = Hit { time: 170ms, touch: :stick, force: 0.2 }
   alone = weigh_last(learned, [tap]).by_type[Int(tap.touch)]
   over_ring = weigh_last(learned, [Hit { time: 100ms, touch: :bass }, tap]).by_type[Int(tap.touch)]

@@ -1,5 +1,6 @@
 import random
-import ./drum { Hit, Studio, Touch }
+import ./drum { Hit, Touch }
+import ./studio { Studio }
 
 fn chunk(name: Str, body: [u8]) -> List<u8> {
   concat([name, u32(body.size).le_bytes(), body, List.filled(body.size % 2, u8(0))])

@@ -1,13 +1,14 @@
 // Which examples are found, set aside and refused.
 import server/scenarios { CommandResult, run_command, write_file }
-import ../drum { Hit, Studio, isolated }
+import ../drum { Hit, isolated }
 import ../main { encoded, examples_report, wav_file, with_examples }
 import ../sound { Sound }
+import ../studio { Studio }
 
 with scenarios
 
 fn open_stick(number: Int) -> Sound {
-  Studio { seed: u64(number), rate: 10_000 }.strike(drum.open_stick)
+  drum.open_stick.struck_in(Studio { seed: u64(number), rate: 10_000 })
 }
 
 // Saves an example of the open stick stroke, rounded to 8 bits.

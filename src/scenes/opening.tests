@@ -1,8 +1,9 @@
 // Moving the marks with --opens-with.
 import server/scenarios { CommandResult, read_file, run_command, write_file }
-import ../drum { Studio, isolated }
+import ../drum { isolated }
 import ../main { encoded, examples_report, playing, wav_file, with_examples }
 import ../sound { Sound }
+import ../studio { Studio }
 
 with scenarios
 

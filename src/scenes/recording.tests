@@ -1,8 +1,9 @@
 // The list of a recording's strokes, and what its odd lines do to the summary.
 import server/scenarios { CommandResult, read_file, run_command, write_file }
-import ../drum { Hit, Studio, isolated }
+import ../drum { Hit, isolated }
 import ../main { encoded, examples_report, playing, wav_file, with_examples }
 import ../sound { Sound }
+import ../studio { Studio }
 
 with scenarios
 
