@@ -2,35 +2,34 @@ import ./demo { Voice, demo_studio }
 import ./drum { Hit, Touch }
 import ./studio { HitOf, Studio }
 
-fn expect_found(studio: Studio, hits: [Hit]) { expect_found_in(studio.record(hits), hits) }
-
-fn expect_found_in(recorded: Sound, hits: [Hit]) {
-  expect_found_at(recorded, hits.map(hit => hit.time))
-}
-
-fn expect_found_at(recorded: Sound, played: [Duration]) {
+// Expects one attack for each hit, within 2 ms of it, and no others.
+pub fn expect_found<T>(recorded: Sound, played: [HitOf<T>]) {
   times = find(recorded).attacks.map(sample => recorded.time_of(sample))
   expect times.size == played.size
-  for i, time in played { expect (times[i] - time).abs() <= 2ms }
+  for i, hit in played { expect (times[i] - hit.time).abs() <= 2ms }
 }
 
 test "each stroke of a free phrase is found once, within 2 ms" {
   seed = u64(each(0..20))
-  expect_found(Studio { seed }, drum.free_phrase(seed, 12))
+  hits = drum.free_phrase(seed, 12)
+  expect_found(Studio { seed }.record(hits), hits)
 }
 
 test "a soft stroke is found in a loud one's ring" {
   loud = Hit { time: 100ms, touch: each(Touch.all) }
-  expect_found(Studio {}, [loud, Hit { time: 211ms, touch: each(Touch.all), force: 0.25 }])
+  hits = [loud, Hit { time: 211ms, touch: each(Touch.all), force: 0.25 }]
+  expect_found(Studio {}.record(hits), hits)
 }
 
 test "a flam is two attacks" {
   hand = Hit { time: 100ms, touch: each(:bass, :tone, :slap) }
-  expect_found(Studio {}, [hand, Hit { time: 130ms, touch: :stick }])
+  hits = [hand, Hit { time: 130ms, touch: :stick }]
+  expect_found(Studio {}.record(hits), hits)
 }
 
 test "a stroke on the very first sample is found" {
-  expect_found(Studio { hiss: each(0.0, 0.001) }, [Hit { time: 0s, touch: each(Touch.all) }])
+  hits = [Hit { time: 0s, touch: each(Touch.all) }]
+  expect_found(Studio { hiss: each(0.0, 0.001) }.record(hits), hits)
 }
 
 test "the first stroke is found even if the sound never gets quiet" {
@@ -38,7 +37,7 @@ test "the first stroke is found even if the sound never gets quiet" {
   hits = List.filled_by(8, i => Hit { time: first + 125ms * i, touch })
   var recorded = Studio { rate: each(8000, 44_100) }.record(hits)
   recorded.samples.truncate(recorded.samples_in(1s))
-  expect_found_in(recorded, hits)
+  expect_found(recorded, hits)
 }
 
 test "a soft first stroke is found before loud ones that never get quiet" {
@@ -46,7 +45,7 @@ test "a soft first stroke is found before loud ones that never get quiet" {
   hits = [Hit { time: 0s, touch: each(:slap, :stick), force: 0.2 }] + loud
   var recorded = Studio {}.record(hits)
   recorded.samples.truncate(recorded.samples_in(1s))
-  expect_found_in(recorded, hits)
+  expect_found(recorded, hits)
 }
 
 test "a first stroke with no crack is found, with quiet after it or not" {
@@ -65,7 +64,7 @@ test "a recording that starts partway through a ring doesn't open with a stroke"
   hits = [Hit { time: 0s, touch: each(:bass, :tone) }, Hit { time: 400ms, touch: :slap }]
   var recorded = Studio {}.record(hits)
   recorded.samples.remove_range(0, recorded.samples_in(100ms))
-  expect_found_in(recorded, [Hit { time: 300ms, touch: :slap }])
+  expect_found(recorded, [Hit { time: 300ms, touch: :slap }])
 }
 
 test "a recording that starts with hum doesn't open with a stroke" {
@@ -73,11 +72,12 @@ test "a recording that starts with hum doesn't open with a stroke" {
   phase = each(0.0, 1.0)
   var recorded = Studio {}.record(hits)
   for i, edit sample in recorded.samples { sample += F32(0.02 * (phase + 0.02 * F64(i)).sin()) }
-  expect_found_in(recorded, hits)
+  expect_found(recorded, hits)
 }
 
 test "silence and hiss hold no attacks" {
-  expect_found(Studio { hiss: each(0.0, 0.0001, 0.1), rate: each(8000, 44_100) }, [])
+  recorded = Studio { hiss: each(0.0, 0.0001, 0.1), rate: each(8000, 44_100) }.record<Touch>([])
+  expect find(recorded).attacks == []
   expect find(Sound { rate: 8000, samples: [] }).attacks == []
 }
 
@@ -88,13 +88,14 @@ test "a ring that's cut off isn't an attack" {
 }
 
 test "a long stretch of hiss holds no attacks" {
-  expect_found(Studio { hiss: 0.01, rate: 24_000 }, [Hit { time: 40s, touch: :slap }])
+  hits = [Hit { time: 40s, touch: :slap }]
+  expect_found(Studio { hiss: 0.01, rate: 24_000 }.record(hits), hits)
 }
 
 test "a room's echoes aren't attacks, and don't move any" {
   seed = u64(each(0..6))
   hits = drum.free_phrase(seed, 16)
-  expect_found_in(drum.with_echoes(Studio { seed }.record(hits), each(0.08, 0.25)), hits)
+  expect_found(drum.with_echoes(Studio { seed }.record(hits), each(0.08, 0.25)), hits)
 }
 
 test "a stroke that's as faint as an echo is still found, even in strict time" {
@@ -102,13 +103,13 @@ test "a stroke that's as faint as an echo is still found, even in strict time" {
     Hit { time: 100ms + 170ms * i, touch: :slap, force: if i % 2 == 0 { 1.0 } else { 0.08 } }
   })
 
-  expect_found_in(drum.with_echoes(Studio {}.record(hits), each(0.0, 0.08)), hits)
+  expect_found(drum.with_echoes(Studio {}.record(hits), each(0.0, 0.08)), hits)
 }
 
 test "a stroke that lands just behind an echo keeps its own time" {
   slaps = List.filled_by(4, i => Hit { time: 100ms + 400ms * i, touch: :slap })
   hits = slaps + [Hit { time: 1367ms + each(0ms, 4ms, 9ms), touch: :bass, force: 0.6 }]
-  expect_found_in(drum.with_echoes(Studio {}.record(hits), 0.15), hits)
+  expect_found(drum.with_echoes(Studio {}.record(hits), 0.15), hits)
 }
 
 // This is far finer than a frame, so it would notice a time that's rounded to one.
@@ -144,7 +145,7 @@ test "a ring that's silenced partway through a recording isn't listed again" {
   hits = [Hit { time: 100ms, touch: :tone }]
   var recorded = Studio {}.record(hits)
   silence_from(edit recorded, 200ms)
-  expect_found_in(recorded, hits)
+  expect_found(recorded, hits)
 }
 
 // This is a time from 40 to 300 ms after a stroke at 100 ms.
@@ -185,19 +186,12 @@ test "silence at the start only delays the strokes, whatever noise follows it" (
   }
 
   recorded.samples = List.filled(silence, F32(0)) + recorded.samples
-  expect_found_in(recorded, hits.map(hit => Hit {
-    ..hit,
-    time: hit.time + recorded.time_of(silence),
-  }))
+  expect_found(recorded, hits.map(hit => Hit { ..hit, time: hit.time + recorded.time_of(silence) }))
 }
 
 test "hum that cuts in after a few silent samples isn't a stroke" {
   samples = List.filled(10, F32(0)) + List.filled_by(8000, i => F32(0.02 * (0.02 * F64(i)).cos()))
   expect find(Sound { rate: 16_000, samples }).attacks == []
-}
-
-fn expect_heard(recorded: Sound, beats: [HitOf<Voice>]) {
-  expect_found_at(recorded, beats.map(beat => beat.time))
 }
 
 type RunGapMicros = Int where 55_000 <= it <= 100_000
@@ -211,7 +205,7 @@ test "every stroke of a long, fast run is found" (
 ) {
   voices = [if has_gin { Voice.gin } else { Voice.pin }, other]
   beats = demo.run(voices, 1us * gap, 3s / (1us * gap))
-  expect_heard(demo_studio(seed).record(beats), beats)
+  expect_found(demo_studio(seed).record(beats), beats)
 }
 
 // Every other stroke is a gin of this force, among pins and gins at full force.
@@ -223,7 +217,7 @@ fn run_with_soft_gins(gap: Duration, force: F64) -> List<HitOf<Voice>> {
 
 test "a softer gin is found even if it leaves the ring no louder" {
   beats = run_with_soft_gins(68ms, 0.4)
-  expect_heard(demo_studio(1).record(beats), beats)
+  expect_found(demo_studio(1).record(beats), beats)
 }
 
 // A softer one is sometimes missed, as README.md says.
@@ -236,7 +230,7 @@ test "a gin is found however it meets a louder ring" (
   seed: u64,
 ) {
   beats = run_with_soft_gins(1us * gap, F64(percent) / 100.0)
-  expect_heard(demo_studio(seed).record(beats), beats)
+  expect_found(demo_studio(seed).record(beats), beats)
 }
 
 type StrokeCount = Int where 8 <= it <= 16
@@ -260,17 +254,17 @@ test "eight strokes are found among any number of ticks, or after three knocks" 
   played = loud + List.filled_by(strokes, i => HitOf { time: 1s + 44ms * steps * i, touch: voice })
   faint =
     List.filled_by(ticks, i => HitOf { time: 1066ms + 132ms * i, touch: Voice.tan, force: 0.007 })
-  expect_heard(demo_studio(seed, quiet_hiss).record(played + faint), played)
+  expect_found(demo_studio(seed, quiet_hiss).record(played + faint), played)
 }
 
 test "a ring's own beating doesn't pass for a tick's power" (gap: RunGapMicros, seed: u64) {
   played = demo.run([Voice.gin, Voice.pin], 2us * gap, 16)
   ticks = played.map(beat => HitOf { time: beat.time + 1us * gap, touch: Voice.tan, force: 0.01 })
-  expect_heard(demo_studio(seed, quiet_hiss).record(played + ticks), played)
+  expect_found(demo_studio(seed, quiet_hiss).record(played + ticks), played)
 }
 
 test "eight gins are enough against ticks, even if their rings cancel each other" {
   played = demo.run([Voice.gin], 1ms * each(60..72), 8)
   ticks = List.filled_by(20, i => HitOf { time: 1.5s + 100ms * i, touch: Voice.tan, force: 0.01 })
-  expect_heard(demo_studio(1, quiet_hiss).record(played + ticks), played)
+  expect_found(demo_studio(1, quiet_hiss).record(played + ticks), played)
 }

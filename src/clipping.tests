@@ -14,9 +14,7 @@ test "a clipped ring isn't an attack, even if the recording was turned down afte
   }
 
   repair(edit recorded)
-  times = attacks.find(recorded).attacks.map(attack => recorded.time_of(attack))
-  expect times.size == hits.size
-  for i, hit in hits { expect (times[i] - hit.time).abs() <= 2ms }
+  attacks.expect_found(recorded, hits)
 }
 
 test "a clipped tone gets its peaks back" {

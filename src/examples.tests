@@ -127,11 +127,7 @@ test "any stroke in a hall is one clean example" (touch: Touch, seed: u64, hall_
 fn repeated(studio: Studio, touch: Touch, later: [(Duration, F64)]) -> Sound {
   one = studio.record([Hit { time: 100ms, touch }])
   var recorded = copy one
-  for (delay, gain) in later {
-    lag = one.samples_in(delay)
-    for i, edit sample in recorded.samples { sample += F32(gain * one.sample(i - lag)) }
-  }
-
+  for (delay, gain) in later { recorded = mixed(recorded, one, delay, gain) }
   recorded
 }
 
