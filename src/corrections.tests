@@ -1,3 +1,5 @@
+import ./verdict { Judged }
+
 const her_names: List<Text> = ["gin", "tàn", "pa\u{300}x sec", " 2 # ŋ\u{a0}"]
 
 fn changes(text: Str, names: [Text] = her_names) -> List<Change> {
@@ -111,19 +113,15 @@ const step = 2500us
 
 type Gap = Int where 1 <= it <= 20
 type Offset = Int where -9 <= it <= 9
-type Kind = sure | opening | unsure | strange | room
 type Verb = name | drop | add
 
-fn labeled_from(sounds: [(Gap, Kind, u8)]) -> Labeled {
+// A sound that has no verdict is taken for the room.
+fn labeled_from(sounds: [(Gap, Judged?, u8)]) -> Labeled {
   var lines = List<Line>(), time = 0s
-  for (gap, kind, _) in sounds {
-    stroke = Stroke { time, verdict: :unmatched, strength: 0 }
-    lines.push(match kind {
-      :sure => :stroke(Stroke { ..stroke, verdict: :named("gin") })
-      :opening => :stroke(Stroke { ..stroke, verdict: :at_start("gin") })
-      :unsure => :stroke(Stroke { ..stroke, verdict: :uncertain(["gin", "tàn"]) })
-      :strange => :stroke(stroke)
-      :room => :room(time)
+  for (gap, judged, _) in sounds {
+    lines.push(match judged {
+      some(one) => :stroke(Stroke { time, verdict: one.verdict, strength: 0 })
+      none => :room(time)
     })
 
     time += step * gap
@@ -133,7 +131,7 @@ fn labeled_from(sounds: [(Gap, Kind, u8)]) -> Labeled {
   Labeled { lines: listing.scaled(lines, amplitudes), amplitudes }
 }
 
-// This and the next two functions are a slow model, which is written from the ticket's words.
+// This and the next two functions are a slow model, of README.md's "Correcting a take".
 fn means(correction: Correction, line: Line, lines: [Line]) -> Bool {
   distance = (line.time() - correction.time).abs()
   correction.change is not :add(_, _) and distance <= 20ms and lines.all(other => {
@@ -183,7 +181,7 @@ fn expect_corrected(lines: [Line], corrections: [Correction], labeled: Labeled) 
 }
 
 test "corrections are refused or carried out as the model says, in any order" (
-  sounds: List<(Gap, Kind, u8)>,
+  sounds: List<(Gap, Judged?, u8)>,
   wishes: List<(u8, Offset, Verb)>,
 ) {
   labeled = labeled_from(sounds)

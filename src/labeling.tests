@@ -2,6 +2,7 @@ import ./demo { Voice, demo_studio }
 import ./drum { Hit, Touch, example_set }
 import ./report
 import ./studio { Studio, whole_kit }
+import ./verdict { Judged }
 
 // A bass stroke has little but the low modes, so while they still ring it may rightly be uncertain.
 fn is_masked(hit: Hit, earlier: [Hit]) -> Bool {
@@ -153,20 +154,12 @@ test "any samples at all give strokes in order, inside the recording" (
 
 // Sounds come in steps of 10 ms, so that many are exactly 80 ms apart.
 type Steps = Int where 1 <= it <= 9
-type Kind = sure | opening | unsure | strange
 
-table verdict_for(kind: Kind) -> Verdict {
-  :sure    => :named("gin")
-  :opening => :at_start("gin")
-  :unsure  => :uncertain(["gin", "tan"])
-  :strange => :unmatched
-}
-
-fn heard_from(sounds: [(Steps, Kind, u8)]) -> List<Heard> {
+fn heard_from(sounds: [(Steps, Judged, u8)]) -> List<Heard> {
   var heard = List<Heard>(), time = 0s
-  for (steps, kind, level) in sounds {
+  for (steps, judged, level) in sounds {
     time += 10ms * steps
-    heard.push(Heard { time, verdict: verdict_for(kind), amplitude: F64(level) })
+    heard.push(Heard { time, verdict: judged.verdict, amplitude: F64(level) })
   }
 
   heard
@@ -174,19 +167,19 @@ fn heard_from(sounds: [(Steps, Kind, u8)]) -> List<Heard> {
 
 test "the room lasts for under 80 ms from the stroke, and only a stroke of some type starts it" {
   lines = lines_for(heard_from([
-    (1, :strange, 1),
-    (2, :strange, 1),
-    (2, each(Kind.sure, Kind.opening, Kind.unsure), 1),
-    (3, :strange, 1),
-    (4, :strange, 1),
-    (1, :strange, 1),
+    (1, :unmatched, 1),
+    (2, :unmatched, 1),
+    (2, each(Judged.gin, Judged.at_start, Judged.uncertain), 1),
+    (3, :unmatched, 1),
+    (4, :unmatched, 1),
+    (1, :unmatched, 1),
   ]))
 
   expect lines.map(line => line is :room(_)) == [false, false, false, true, true, false]
 }
 
 test "the strokes and their strengths are the same without the room" (
-  sounds: List<(Steps, Kind, u8)>,
+  sounds: List<(Steps, Judged, u8)>,
 ) {
   heard = heard_from(sounds)
   lines = lines_for(heard)

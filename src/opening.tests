@@ -78,7 +78,8 @@ const step = 20ms
 type Gap = Int where 1 <= it <= 16
 type Pause = Int where 0 <= it <= 4
 
-// A slow model, from the ticket's words. It looks outward from the mark, on the early side first.
+// A slow model of how README.md says that a mark moves. It looks outward from the mark, on the
+// early side first.
 fn stroke_near(time: Duration, strokes: [Stroke]) -> Duration? {
   for ms in 0..=100 {
     for there in [time - 1ms * ms, time + 1ms * ms] {

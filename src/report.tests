@@ -1,22 +1,14 @@
-import ./marks_file
-
 // These tests compare the printed figures with ones that are worked out from what was played.
+import ./marks_file
 import ./percent { Percent }
+import ./verdict { Judged }
 
 type Jitter = Int where -15 <= it <= 15
-type Heard = gin | tan | unsure | unmatched
 
-type Played { late_ms: Jitter, strength: Percent, heard: Heard }
+type Played { late_ms: Jitter, strength: Percent, judged: Judged }
 
 // One repetition of a phrase that has three places, any of which she may leave out.
 type Pass { pause_ms: u8, slower: u8, strokes: [Played?; 3] }
-
-table verdict_for(heard: Heard) -> Verdict {
-  :gin       => :named("gin")
-  :tan       => :named("tan")
-  :unsure    => :uncertain(["gin", "tan"])
-  :unmatched => :unmatched
-}
 
 fn Pass.length_ms(self) -> Int { 1000 + 4 * Int(@slower) }
 
@@ -33,7 +25,7 @@ fn perform(passes: [Pass]) -> (List<Stroke>, List<Repetition>) {
     for place, slot in pass.strokes {
       played = slot else continue
       time = start + 1ms * pass.after_mark_ms(place, played)
-      strokes.push(Stroke { time, verdict: verdict_for(played.heard), strength: played.strength })
+      strokes.push(Stroke { time, verdict: played.judged.verdict, strength: played.strength })
     }
   }
 
@@ -72,7 +64,7 @@ fn expect_place(row: [Text], place: Int, played: [(Pass, Played)], repetition_co
 
   var counts = Map<Text, Int>()
   for (_, one) in played {
-    counts.increment(if one.heard is :gin | :tan { one.heard.name } else { "(uncertain)" })
+    counts.increment(if one.judged is :gin | :tan { one.judged.name } else { "(uncertain)" })
   }
 
   expect row[5..].join(" ").split_text(", ").map(part => "{part}").sorted()
