@@ -1,5 +1,5 @@
-// The drum of test/demo.py. Its hand strokes have few notes and a faint crack, and its stick's
-// crack is loud in every band, so they mask each other more than drum.tests's strokes do.
+// The drum of test/helpers/demo.py. Its hand strokes have few notes and a faint crack, and its
+// stick's crack is loud in every band, so they mask each other more than drum.tests's strokes do.
 import math { tau }
 import random { Rng }
 import ./sound { SampleRate, Sound }

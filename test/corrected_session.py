@@ -6,7 +6,7 @@ import random
 import subprocess
 from xml.etree import ElementTree
 
-import demo
+from helpers import demo
 
 SVG = "{http://www.w3.org/2000/svg}"
 

@@ -3,15 +3,11 @@
 import os
 import pathlib
 import subprocess
-import wave
 
-import demo
+from helpers import demo, wav
 
 played = demo.write_session(pathlib.Path("."), 4)
-with wave.open("phrase.wav") as whole, wave.open("cut.wav", "wb") as cut:
-    cut.setparams(whole.getparams())
-    whole.setpos(round(0.615 * demo.RATE))
-    cut.writeframes(whole.readframes(whole.getnframes()))
+wav.write("cut.wav", wav.read("phrase.wav")[round(0.615 * wav.RATE) :])
 
 command = [os.environ["PROGRAM"], "examples", "cut.wav"]
 report = subprocess.run(command, check=True, stdout=subprocess.PIPE, encoding="utf-8").stdout

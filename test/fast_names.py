@@ -2,8 +2,8 @@
 """Runs the built program on long runs of gin and pin, in which neither may get the other's name."""
 import pathlib
 
-import demo
-from runs import labeled_run
+from helpers import demo
+from helpers.runs import labeled_run
 
 demo.write_session(pathlib.Path("."), 1)
 for seed, gap in [(3, 0.084), (1, 0.068)]:

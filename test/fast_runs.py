@@ -2,8 +2,8 @@
 """Runs the built program on long, fast runs of hand and stick, in which every stroke needs its line."""
 import pathlib
 
-import demo
-from runs import labeled_run
+from helpers import demo
+from helpers.runs import labeled_run
 
 RUNS = [(0.06, 200, "gin tàn"), (0.055, 200, "gin tàn"), (0.075, 240, "gin tàn pax tàn")]
 

@@ -1,13 +1,11 @@
 #!/usr/bin/env python3
 """Runs the built program on the demo, as it's heard in a large hall."""
-import array
 import os
 import pathlib
 import subprocess
-import wave
 
-import demo
-from room import convolved, impulse_response
+from helpers import demo, wav
+from helpers.reverberation import convolved, impulse_response
 
 # Each hall has how many seconds late its reverberation starts, and that reverberation's energy in
 # decibels from the direct sound's.
@@ -15,14 +13,7 @@ HALLS = [(0.025, -6), (0.040, -12)]
 
 
 def copy_into_hall(name, response):
-    with wave.open(name) as file:
-        dry = array.array("h", file.readframes(file.getnframes()))
-
-    path = pathlib.Path("hall", name)
-    path.parent.mkdir(parents=True, exist_ok=True)
-    with wave.open(str(path), "wb") as file:
-        file.setparams((1, 2, demo.RATE, 0, "NONE", ""))
-        file.writeframes(array.array("h", (round(level / 2) for level in convolved(dry, response))))
+    wav.write(f"hall/{name}", (level / 2 for level in convolved(wav.read(name), response)))
 
 
 def report(*arguments):

@@ -5,7 +5,7 @@ import pathlib
 import subprocess
 from xml.etree import ElementTree
 
-import demo
+from helpers import demo
 
 REPETITIONS = 500
 

@@ -5,7 +5,7 @@ import pathlib
 import subprocess
 from xml.etree import ElementTree
 
-import demo
+from helpers import demo
 
 SVG = "{http://www.w3.org/2000/svg}"
 NAMES = {

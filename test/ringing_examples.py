@@ -1,15 +1,13 @@
 #!/usr/bin/env python3
 """Runs the built program on ten examples of an open stick stroke, in rooms that reflect it faintly."""
-import array
 import math
 import os
-import pathlib
 import random
 import subprocess
-import wave
 
-from demo import RATE
-from room import convolved, impulse_response
+from helpers import wav
+from helpers.reverberation import convolved, impulse_response
+from helpers.wav import RATE
 
 HERTZ = [210, 334, 449, 483, 557, 613, 664, 735, 756, 853, 966, 1134, 1302, 1533]
 
@@ -35,13 +33,9 @@ def echoed(dry, gain, delay):
 
 
 def expect_ten_clean(room, takes):
-    folder = pathlib.Path(room, "tan")
-    folder.mkdir(parents=True)
     for number, samples in enumerate(takes):
         hiss = max(samples) / 1000
-        with wave.open(str(folder / f"{number}.wav"), "wb") as file:
-            file.setparams((1, 2, RATE, 0, "NONE", ""))
-            file.writeframes(array.array("h", (round(rng.gauss(level, hiss)) for level in samples)))
+        wav.write(f"{room}/tan/{number}.wav", (rng.gauss(level, hiss) for level in samples))
 
     run = subprocess.run([os.environ["PROGRAM"], room], stdout=subprocess.PIPE, encoding="utf-8")
     assert (run.returncode, run.stdout.split()[4:]) == (0, ["10", "10", "tan"]), (room, run.stdout)

@@ -1,12 +1,10 @@
 #!/usr/bin/env python3
 """Runs the built program on two minutes of playing with a room's echoes, and again with clipping."""
-import array
 import os
 import pathlib
 import subprocess
-import wave
 
-import demo
+from helpers import demo, wav
 
 # Each echo has its delay in seconds, and its fraction of the amplitude.
 ECHOES = [(0.023, 0.08), (0.047, -0.06), (0.071, 0.05)]
@@ -15,7 +13,7 @@ ECHOES = [(0.023, 0.08), (0.047, -0.06), (0.071, 0.05)]
 def with_echoes(samples):
     heard = list(samples)
     for delay, gain in ECHOES:
-        lag = round(delay * demo.RATE)
+        lag = round(delay * wav.RATE)
         heard[lag:] = [level + gain * earlier for level, earlier in zip(heard[lag:], samples)]
     return heard
 
@@ -26,14 +24,10 @@ def overloaded(samples):
 
 
 played = demo.write_session(pathlib.Path("."), 100)
-with wave.open("phrase.wav") as file:
-    clean = array.array("h", file.readframes(file.getnframes()))
+clean = wav.read("phrase.wav")
 
 for spoil in [with_echoes, overloaded]:
-    with wave.open("rough.wav", "wb") as file:
-        file.setparams((1, 2, demo.RATE, 0, "NONE", ""))
-        file.writeframes(array.array("h", map(round, spoil(clean))))
-
+    wav.write("rough.wav", spoil(clean))
     command = [os.environ["PROGRAM"], "examples", "rough.wav"]
     report = subprocess.run(command, check=True, stdout=subprocess.PIPE, encoding="utf-8").stdout
     strokes = [line.split() for line in report.split("\n\n")[1].splitlines()[2:]]

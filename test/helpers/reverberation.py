@@ -3,17 +3,17 @@ import decimal
 import math
 import random
 
-import demo
+from .wav import RATE
 
 # Reverberation dies by 60 dB in this many samples.
-DECAY = round(0.6 * demo.RATE)
+DECAY = round(0.6 * RATE)
 
 
 def impulse_response(late, decibels):
     rng = random.Random(1)
     tail = [rng.gauss(0, 1) * 0.001 ** (age / DECAY) for age in range(DECAY)]
     gain = 10 ** (decibels / 20) / math.hypot(*tail)
-    return [1] + [0] * (round(late * demo.RATE) - 1) + [gain * level for level in tail]
+    return [1] + [0] * (round(late * RATE) - 1) + [gain * level for level in tail]
 
 
 def convolved(samples, response):

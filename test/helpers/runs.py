@@ -4,7 +4,7 @@ import pathlib
 import random
 import subprocess
 
-import demo
+from . import demo
 
 
 def labeled_run(seed, gap, count, names):
