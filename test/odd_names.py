@@ -2,12 +2,10 @@
 """Gives strokes odd names on a real disk, and reads them back from the chart with an XML parser."""
 import os
 import pathlib
-import subprocess
-from xml.etree import ElementTree
 
 from helpers import demo
+from helpers.program import SVG, report, staffs_of
 
-SVG = "{http://www.w3.org/2000/svg}"
 NAMES = {
     "gin": " <b>l'a  &amp; ]]> ",
     "pin": "Ta\u0300n",
@@ -19,12 +17,10 @@ played = demo.write_session(pathlib.Path("."), 2)
 for plain, odd in NAMES.items():
     os.rename(f"examples/{plain}", f"examples/{odd}")
 
-command = [os.environ["PROGRAM"], "examples", "phrase.wav", "--marks", "marks.txt", "--chart", "c.svg"]
-report = subprocess.run(command, check=True, stdout=subprocess.PIPE, encoding="utf-8").stdout
-places = report.split("\n\n")[3].splitlines()[2:]
+places = report("examples", "phrase.wav", "--marks", "marks.txt", "--chart", "c.svg")[3].body
 assert [row.split("2/2  ")[1] for row in places] == [f"{NAMES[name]} ×2" for _, name, _ in demo.PHRASE]
 
-staffs = ElementTree.parse("c.svg").findall(f"{SVG}g")
+staffs = staffs_of("c.svg")
 assert len(staffs) == 3, len(staffs)
 for staff in staffs:
     labels = {text.text: text for text in staff.findall(f"{SVG}text[@text-anchor='end']")}

@@ -1,11 +1,10 @@
 #!/usr/bin/env python3
 """Runs the built program on ten examples of an open stick stroke, in rooms that reflect it faintly."""
 import math
-import os
 import random
-import subprocess
 
 from helpers import wav
+from helpers.program import report
 from helpers.reverberation import convolved, impulse_response
 from helpers.wav import RATE
 
@@ -37,8 +36,8 @@ def expect_ten_clean(room, takes):
         hiss = max(samples) / 1000
         wav.write(f"{room}/tan/{number}.wav", (rng.gauss(level, hiss) for level in samples))
 
-    run = subprocess.run([os.environ["PROGRAM"], room], stdout=subprocess.PIPE, encoding="utf-8")
-    assert (run.returncode, run.stdout.split()[4:]) == (0, ["10", "10", "tan"]), (room, run.stdout)
+    [examples] = report(room)
+    assert examples.rows() == [["10", "10", "tan"]], (room, examples)
 
 
 strokes = [stroke() for _ in range(10)]

@@ -1,10 +1,9 @@
 #!/usr/bin/env python3
 """Runs the built program on two minutes of playing with a room's echoes, and again with clipping."""
-import os
 import pathlib
-import subprocess
 
 from helpers import demo, wav
+from helpers.program import report
 
 # Each echo has its delay in seconds, and its fraction of the amplitude.
 ECHOES = [(0.023, 0.08), (0.047, -0.06), (0.071, 0.05)]
@@ -28,9 +27,7 @@ clean = wav.read("phrase.wav")
 
 for spoil in [with_echoes, overloaded]:
     wav.write("rough.wav", spoil(clean))
-    command = [os.environ["PROGRAM"], "examples", "rough.wav"]
-    report = subprocess.run(command, check=True, stdout=subprocess.PIPE, encoding="utf-8").stdout
-    strokes = [line.split() for line in report.split("\n\n")[1].splitlines()[2:]]
+    strokes = report("examples", "rough.wav")[1].rows()
     assert len(strokes) == len(played), (spoil.__name__, len(strokes), len(played))
     for (time, name), row in zip(played, strokes):
         assert abs(float(row[0]) - time) <= 0.002, (spoil.__name__, time, row)

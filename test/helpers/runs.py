@@ -1,10 +1,9 @@
 """Plays the demo's strokes in turn, evenly and with one force, to the built program."""
-import os
 import pathlib
 import random
-import subprocess
 
 from . import demo
+from .program import report
 
 
 def labeled_run(seed, gap, count, names):
@@ -13,9 +12,7 @@ def labeled_run(seed, gap, count, names):
     played = [(0.5 + i * gap, names[i % len(names)]) for i in range(count)]
     demo.record(pathlib.Path("run.wav"), [(time, demo.render(name, rng), 0.7) for time, name in played], rng)
 
-    command = [os.environ["PROGRAM"], "examples", "run.wav"]
-    report = subprocess.run(command, check=True, stdout=subprocess.PIPE, encoding="utf-8").stdout
-    rows = [line.split(maxsplit=2) for line in report.split("\n\n")[1].splitlines()[2:]]
+    rows = report("examples", "run.wav")[1].strokes()
     assert len(rows) == count, (gap, names, len(rows))
     for (time, _), row in zip(played, rows):
         assert abs(float(row[0]) - time) <= 0.002 and row[1] != "-", (gap, names, time, row)
