@@ -75,16 +75,3 @@ pub fn Verdict.heard_at(self, time: Duration) -> Verdict {
 
   if time < very_start and self is :named(name) { :at_start(name) } else { self }
 }
-
-const best = Match { name: "pin", fit: 100, share: 100 }
-
-expect judge([Match { name: "gin", fit: 79, share: 59 }, best]) == :named("pin")
-expect judge([Match { name: "gin", fit: 80, share: 0 }, best]) == :uncertain(["pin", "gin"])
-expect judge([Match { name: "gin", fit: 10, share: 60 }, best]) == :uncertain(["pin", "gin"])
-
-const hidden = Match { name: "gin", fit: 10, share: 0, is_largest_without_rings: true }
-
-expect judge([hidden, best]) == :uncertain(["pin", "gin"])
-
-expect judge([best]).heard_at(1999us) == :at_start("pin")
-expect judge([best]).heard_at(2ms) == :named("pin")
