@@ -129,6 +129,8 @@ pub fn measure(sound: Sound, attacks: [Int]) -> List<Echo> {
 
 // Returns the sound without these echoes. It's turned down, so that no sample can overflow.
 pub fn cancel(sound: Sound, echoes: [Echo]) -> Sound {
+  claim result.samples.size == sound.samples.size
+
   var dry = copy sound
   for at in 0..dry.samples.size {
     var sample = (1.0 - max_total_gain) * F64(dry.samples[at])
