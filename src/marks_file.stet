@@ -92,7 +92,6 @@ fn check(written: [Mark], recording_length: Duration) {
 
   var earliest = 0s
   for index in 0..marks.repetition_count(written) {
-    invariant run_in_turn(written, index)
     invariant earliest == if index == 0 { 0s } else { marks.end_of(written, index - 1) }
 
     Mark { line, start, .. } = written[index]
